@@ -1,0 +1,49 @@
+import ./model { SmallWorld }
+import ./yarn
+
+fn count_of(balls: [(Color, yarn.BallRows)], tastes: Tastes) -> Text {
+  count_hats(Bag.of(balls), tastes).decimal()
+}
+
+fn bag_with_all(rows: yarn.BallRows) -> Bag { Bag.of(Color.all.map(color => (color, rows))) }
+
+test "counts that can be worked out by hand" {
+  expect count_of([], Tastes { hat_rows: 8 }) == "0"
+  expect count_of([(:red, 7)], Tastes { hat_rows: 8 }) == "0"
+  expect count_of([(:red, 8)], Tastes { hat_rows: 8 }) == "1"
+  expect count_of([(:red, 4), (:sky, 4)], Tastes { hat_rows: 8 }) == "70"
+  expect count_of([(:red, 4), (:sky, 4)], Tastes { hat_rows: 8, thickest: 1 }) == "2"
+  expect count_of([(:red, 8), (:sky, 8)], Tastes { hat_rows: 8, wants_every_color: true }) == "254"
+  expect count_of([(:red, 9), (:sky, 9)], Tastes { hat_rows: 9, wants_even_stripes: true }) == "0"
+}
+
+test "the largest counts are exact" {
+  any_rows = count_hats(bag_with_all(999), Tastes { hat_rows: 40 })
+  expect any_rows == Integer.from_int(16).pow(40)
+  single_rows = count_hats(bag_with_all(20), Tastes { hat_rows: 40, thickest: 1 })
+  expect single_rows == Integer.from_int(15).pow(39).mul_int(16)
+}
+
+test "the counts agree with a list of every hat" (world: SmallWorld, turns: List<u8>) {
+  var listed = model.every_hat(world.bag(), world.tastes()).map(rows => model.stripes_of(rows))
+  expect count_hats(world.bag(), world.tastes()).to_int() == listed.size
+
+  var hat = Hat.new(world.bag(), world.tastes())
+  for depth, turn in turns + [0] {
+    var expected = Map<(Color, Int), Int>(), counted = Map<(Color, Int), Int>()
+    for stripes in listed {
+      if stripes.get(depth) is some(next) { expected.increment(next) }
+    }
+
+    tallies = tally_next_stripes(hat)
+    for tally in tallies {
+      counted[(tally.stripe.color, tally.stripe.rows)] = tally.hats.to_int() else panic("too many")
+    }
+
+    expect counted == expected and tallies.size == expected.size
+    if tallies.is_empty() { return }
+    stripe = tallies[turn % tallies.size].stripe
+    hat = hat.with_stripe(stripe)
+    listed.retain(stripes => stripes[depth] == (stripe.color, stripe.rows))
+  }
+}
