@@ -25,6 +25,8 @@ pub fn count_hats(bag: Bag, tastes: Tastes) -> Integer {
 
 // Returns each next stripe that leads to a finished hat, by color and then from thin to thick.
 pub fn tally_next_stripes(hat: Hat) -> List<Tally> {
+  claim every tally in result { hat.can_take(tally.stripe) and tally.hats.value() > 0 }
+
   tally_balls(hat, balls_left(hat), Fillings.new(hat), Blocks.new(hat.tastes, hat.rows_to_go()))
 }
 
@@ -42,6 +44,8 @@ fn balls_left(hat: Hat) -> List<Ball> {
 // `others` has every color but those in `balls`. Each color needs the fillings of all the rest, and
 // halving the list lets them share most of that work.
 fn tally_balls(hat: Hat, balls: [Ball], others: Fillings, blocks: Blocks) -> List<Tally> {
+  claim every tally in result { hat.can_take(tally.stripe) and tally.hats.value() > 0 }
+
   if balls.is_empty() { return [] }
   if balls is [ball] { return tally_ball(hat, ball, others, blocks) }
 
@@ -52,6 +56,8 @@ fn tally_balls(hat: Hat, balls: [Ball], others: Fillings, blocks: Blocks) -> Lis
 }
 
 fn tally_ball(hat: Hat, ball: Ball, others: Fillings, blocks: Blocks) -> List<Tally> {
+  claim every tally in result { hat.can_take(tally.stripe) and tally.hats.value() > 0 }
+
   var tallies = List<Tally>()
   for rows in 1..=ball.most {
     stripe = Stripe { color: ball.color, rows }
@@ -66,6 +72,7 @@ fn tally_ball(hat: Hat, ball: Ball, others: Fillings, blocks: Blocks) -> List<Ta
       }
     }
 
+    if hats.sign() < 0 { panic("a count is never negative") }
     if not hats.is_zero() { tallies.push(Tally { stripe, hats }) }
   }
 

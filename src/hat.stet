@@ -66,8 +66,8 @@ pub fn Hat.can_take(self, stripe: Stripe) -> Bool {
     or Color.all.all(color => color == stripe.color or not @still_needs(color))
 }
 
-pub fn Hat.with_stripe(self, stripe: Stripe) -> Hat {
-  require @can_take(stripe)
+pub fn Hat.with_stripe(take self, stripe: Stripe) -> Hat {
+  proved require @can_take(stripe)
   claim result.stripes == @stripes + [stripe]
   claim result.bag == @bag and result.tastes == @tastes
 
