@@ -1,0 +1,32 @@
+// Writes the catalog's very large numbers.
+import big { Integer }
+
+// The names of 1,000, of 1,000,000 and so on. The largest catalog has 16^40 hats.
+const thousands: List<Text> = [
+  "thousand", "million", "billion", "trillion", "quadrillion", "quintillion", "sextillion",
+  "septillion", "octillion", "nonillion", "decillion", "undecillion", "duodecillion",
+  "tredecillion", "quattuordecillion", "quindecillion",
+]
+
+pub fn exact(number: Integer) -> Text { number.decimal().with_commas() }
+
+pub fn hats(count: Integer) -> Text {
+  if count.to_int() == 1 { "1 hat" } else { "{exact(count)} hats" }
+}
+
+// Returns a count's leading digits and its name, as in "12.3 million". The other digits are
+// dropped.
+pub fn in_words(count: Integer) -> Text {
+  digits = count.decimal()
+  if digits.size <= 3 { return digits }
+  whole = (digits.size - 1) % 3 + 1
+  "{digits[..whole]}.{digits[whole..whole + 1]} {thousands[(digits.size - 1) / 3 - 1]}"
+}
+
+test "numbers are written exactly, or by name" {
+  expect hats(Integer.from_int(1)) == "1 hat" and hats(Integer.from_int(1200)) == "1,200 hats"
+  expect in_words(Integer.from_int(999)) == "999"
+  expect in_words(Integer.from_int(1000)) == "1.0 thousand"
+  expect in_words(Integer.from_int(999_999_999)) == "999.9 million"
+  expect in_words(Integer.from_int(16).pow(40)) == "1.4 quindecillion"
+}

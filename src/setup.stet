@@ -1,0 +1,102 @@
+// The form on which the knitter enters yarn and tastes.
+import big { Integer }
+import ./counting
+import ./tastes { HatRows, StripeRows, Tastes }
+import ./yarn { Bag, BallRows, Color }
+
+pub table Taste | title: Str {
+  hat_rows      | "Rows in the hat"
+  thinnest      | "Thinnest stripe"
+  thickest      | "Thickest stripe"
+  even_stripes  | "Even stripes only"
+  every_color   | "Use every color"
+}
+
+pub type Setup {
+  pub readonly bag: Bag,
+  pub readonly tastes: Tastes,
+  // How many hats those make.
+  pub readonly count: Integer,
+  pub readonly color: Color = :white,
+  // Whether the next digit goes after the color's number, or replaces it.
+  is_typing: Bool = false,
+  pub taste: Taste = :hat_rows,
+}
+
+pub fn Setup.new(bag: Bag, tastes: Tastes) -> Setup {
+  Setup { bag, tastes, count: counting.count_hats(bag, tastes) }
+}
+
+// Something to play with before the knitter has entered anything.
+pub fn Setup.example() -> Setup {
+  bag = Bag.of([(:cream, 16), (:yellow, 6), (:pink, 10), (:sky, 12), (:teal, 8)])
+  Setup.new(bag, Tastes { hat_rows: 28, thinnest: 2, thickest: 8 })
+}
+
+fn Setup.set(edit self, bag: Bag, tastes: Tastes) {
+  if bag == @bag and tastes == @tastes { return }
+  (@bag, @tastes, @count) = (bag, tastes, counting.count_hats(bag, tastes))
+}
+
+// Like the tastes, a ball stays as it was if a key would take it out of its range.
+fn Setup.set_rows(edit self, rows: Int) {
+  var bag = copy @bag
+  bag.set(@color, BallRows.of(rows) else return)
+  @set(bag, copy @tastes)
+}
+
+pub fn Setup.select_color(edit self, color: Color) {
+  if color != @color { (@color, @is_typing) = (color, false) }
+}
+
+pub fn Setup.add_rows(edit self, change: Int) {
+  @set_rows(@bag.rows_of(@color) + change)
+  @is_typing = false
+}
+
+pub fn Setup.type_digit(edit self, digit: Int) {
+  @set_rows(if @is_typing { @bag.rows_of(@color) * 10 + digit } else { digit })
+  @is_typing = true
+}
+
+pub fn Setup.delete_digit(edit self) {
+  @set_rows(@bag.rows_of(@color) / 10)
+  @is_typing = true
+}
+
+pub fn Setup.empty_bag(edit self) { @set(Bag.empty(), copy @tastes) }
+
+// Moves the selected taste up or down, or switches it. The thinnest and the thickest stripe push
+// each other along, so that they never cross.
+pub fn Setup.adjust_taste(edit self, change: Int) {
+  var wanted = copy @tastes
+  match @taste {
+    :hat_rows => wanted.hat_rows = HatRows.of(wanted.hat_rows + change) else return
+    :thinnest => {
+      wanted.thinnest = StripeRows.of(wanted.thinnest + change) else return
+      wanted.thickest = max(wanted.thinnest, wanted.thickest)
+    }
+    :thickest => {
+      wanted.thickest = StripeRows.of(wanted.thickest + change) else return
+      wanted.thinnest = min(wanted.thinnest, wanted.thickest)
+    }
+    :even_stripes => wanted.wants_even_stripes = not wanted.wants_even_stripes
+    :every_color => wanted.wants_every_color = not wanted.wants_every_color
+  }
+
+  @set(copy @bag, wanted)
+}
+
+// Says what to change, for when the count is 0.
+pub fn Setup.advice(self) -> Text {
+  in_bag = Color.all.sum(color => @bag.rows_of(color))
+  if in_bag == 0 {
+    return "The bag is empty. Pick a color, and type how many rows it will cover."
+  }
+
+  if in_bag < @tastes.hat_rows {
+    return "The bag covers {in_bag} of the hat's {@tastes.hat_rows} rows. Add yarn, or make the hat smaller."
+  }
+
+  "There's enough yarn, but no hat suits these tastes. Try loosening one."
+}
