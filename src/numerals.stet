@@ -14,6 +14,10 @@ pub fn hats(count: Integer) -> Text {
   if count.to_int() == 1 { "1 hat" } else { "{exact(count)} hats" }
 }
 
+pub fn span(first: Integer, last: Integer) -> Text {
+  if first == last { "No. {exact(first)}" } else { "Nos. {exact(first)} to {exact(last)}" }
+}
+
 // Returns a count's leading digits and its name, as in "12.3 million". The other digits are
 // dropped.
 pub fn in_words(count: Integer) -> Text {

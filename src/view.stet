@@ -2,13 +2,22 @@
 import extra/term_ui as ui
 import extra/tui { Style }
 import ./app { App }
+import ./browser_view
 import ./setup_view
 
 // This runs again after every key or timer, so change the state only inside a handler, such as
 // `if ui.is_pressed(…)` or `if ui.every(…)`.
 pub fn show(edit app: App) {
-  ui.label("Every Possible Striped Hat", style: Style { bold: true }, align: :center)
-  setup_view.show(edit app.setup)
+  if edit app.browser is some(browser) {
+    browser_view.show(edit browser)
+    if ui.is_pressed(:escape, help: "back") or ui.is_pressed(:backspace) { app.go_back() }
+    if ui.is_pressed(:char('y'), help: "yarn") { app.close_catalog() }
+  } else {
+    ui.label("Every Possible Striped Hat", style: Style { bold: true }, align: :center)
+    setup_view.show(edit app.setup)
+    if ui.is_pressed(:enter, help: "browse the hats") { app.open_catalog() }
+  }
+
   if ui.is_pressed(:char('q'), help: "quit") { ui.quit() }
   ui.key_help()
 }

@@ -6,6 +6,7 @@ import ./yarn { Bag }
 const down = "\x1b[B"
 const right = "\x1b[C"
 const left = "\x1b[D"
+const escape = "\x1b"
 const backspace = "\x7f"
 
 type Player { app: App, session: ui.Session, screen: Text = "" }
@@ -62,4 +63,60 @@ test "it says why there are no hats" {
   expect after("e").screen.contains("The bag is empty")
   expect after("e27").screen.contains("covers 27 of the hat's 28")
   expect after("e28").screen.contains("There's enough yarn")
+}
+
+// Enters 4 rows of white and 8 of cream, for a hat of 8 rows with stripes of 3 or more. Its five
+// hats are white 3 and cream 5, white 4 and cream 4, cream 4 and white 4, cream 5 and white 3, and
+// all cream.
+fn in_small_catalog() -> Player { after("e4{down}8\t{left.repeat(20)}{down}{right}\r") }
+
+fn Player.shows(self, text: Str) -> Bool { @screen.words().list().join(" ").contains(text) }
+
+test "choosing a stripe opens the hats that begin that way" {
+  var player = in_small_catalog()
+  expect player.shows("5 hats in all") and player.shows("Nos. 1 to 5") and player.shows("cream 8 1")
+  player.press("{down}\r")
+  expect player.shows("1 hat from here") and player.shows("No. 2") and player.shows("4 rows to go")
+  player.press("\r")
+  expect player.shows("Hat No. 2") and player.shows("Rows 5-8 ██ cream")
+}
+
+test "going back retraces each step, as far as the bag" {
+  var player = in_small_catalog()
+  player.press("{down}\r\r{backspace}")
+  expect player.shows("1 hat from here")
+  player.press(escape)
+  expect player.shows("5 hats in all")
+  player.press("\r")
+  expect player.shows("No. 2")
+  player.press(backspace + backspace)
+  expect player.shows("Rows of yarn in the bag") and player.app.setup.bag.rows_of(:white) == 4
+}
+
+test "left and right go from color to color" {
+  var player = in_small_catalog()
+  player.press("{right}{right}\r")
+  expect player.shows("No. 3")
+  player.press("{backspace}{down}{left}{left}\r")
+  expect player.shows("No. 1")
+}
+
+test "the counts on the screen add up" {
+  var player = Player.new((80, 50))
+  player.press("\r")
+  var sum = 0
+  for line in player.screen.lines() {
+    words = line.replace("│", " ").replace(",", "").words().map(word => copy word)
+    if words.get(0) == "██" { sum += words[3].to_int() else panic("no count in {line}") }
+  }
+
+  expect player.shows("{sum.with_commas()} hats in all")
+}
+
+test "changing the yarn starts a new catalog" {
+  var player = in_small_catalog()
+  player.press("\rye\r")
+  expect player.app.browser is none and player.shows("The bag is empty")
+  player.press("8\r")
+  expect player.shows("1 hat in all")
 }

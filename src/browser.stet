@@ -1,0 +1,61 @@
+// Where the knitter is in the catalog.
+import ./catalog { Page }
+
+// A page, and which of its choices is highlighted. Pages are shared, since the view copies all of
+// its state at every key.
+data Bookmark { page: Frozen<Page>, selected: Size = 0 }
+
+pub type Browser {
+  // The front page, and then one for each stripe that was chosen. None is a finished hat's.
+  trail: List<Bookmark>,
+  // A finished hat, which covers the trail until it's put away.
+  pub readonly shown: Frozen<Page>? = none,
+} where trail.size > 0
+
+pub fn Browser.new(take front: Page) -> Browser {
+  require not front.choices.is_empty()
+
+  Browser { trail: [Bookmark { page: Frozen.of(front) }] }
+}
+
+pub fn Browser.front(self) -> Frozen<Page> { @trail[0].page }
+
+pub fn Browser.page(self) -> Frozen<Page> { @trail[@trail.size - 1].page }
+
+pub fn Browser.selected(self) -> Size { @trail[@trail.size - 1].selected }
+
+pub fn Browser.select(edit self, at: Size) {
+  require at < @page().choices.size
+
+  @trail[@trail.size - 1].selected = at
+}
+
+// Moves to the thinnest stripe of the next color that has any, or of the one before if `step`
+// is -1.
+pub fn Browser.skip_color(edit self, step: Int) {
+  page = @page()
+  colors = page.choices.map(choice => choice.stripe.color)
+  current = colors[@selected()]
+  var at: Int = @selected()
+  while colors.get(at) == current { at += step }
+  wanted = colors.get(at) else return
+  @select(colors.find(wanted) else panic("it came from this list"))
+}
+
+pub fn Browser.choose(edit self) {
+  next = Frozen.of(@page().open(@selected()))
+  if next.hat.is_finished() { @shown = next } else { @trail.push(Bookmark { page: next }) }
+}
+
+// Puts a finished hat away, or else unpicks a stripe. Returns false if there's neither.
+pub fn Browser.go_back(edit self) -> Bool {
+  if @shown is not none {
+    @shown = none
+  } else if @trail.size > 1 {
+    _ = @trail.pop()
+  } else {
+    return false
+  }
+
+  true
+}

@@ -1,0 +1,85 @@
+// The catalog's screens: a page of choices, and a finished hat.
+import big { Integer }
+import extra/term_ui as ui
+import extra/tui { Run, Style }
+import ./browser { Browser }
+import ./catalog { Page }
+import ./counting { Tally }
+import ./numerals
+import ./pattern
+import ./picture
+
+// What a choice's line has besides its count, with the panel's border and the scrollbar.
+const choice_margin = 17
+
+pub fn show(edit browser: Browser) {
+  if browser.shown is some(finished) { return finished_hat(finished.value) }
+
+  ui.with_size((columns, _) => ui.row(height: :fill, () => {
+    // Counts get more digits on a wide screen.
+    width = max(36, columns * 2 / 5)
+    ui.panel(page_title(browser.page().value), width: :fixed(width), () => {
+      page_summary(browser.page().value)
+      ui.separator()
+      choice_list(edit browser, width - choice_margin)
+    })
+  }))
+}
+
+fn page_title(page: Page) -> Text {
+  if page.hat.stripes.is_empty() { return "Choose the brim" }
+  "Choose stripe {page.hat.stripes.size + 1}, {page.hat.rows_to_go().with_noun("row", "rows")} to go"
+}
+
+fn page_summary(page: Page) {
+  scope = if page.hat.stripes.is_empty() { "in all" } else { "from here" }
+  ui.text("{numerals.hats(page.count)} {scope}", style: Style { bold: true })
+  ui.text(numerals.span(page.first, page.last()), style: ui.theme().muted)
+}
+
+fn choice_list(edit browser: Browser, count_width: Int) {
+  page = browser.page()
+
+  // Each page has a list of its own, which keeps its own scroll position.
+  name = "choices {page.hat.stripes.size}"
+  browser.select(ui.list(name, page.choices.size, browser.selected(), at => {
+    choice_line(page.choices[at], count_width)
+  }))
+
+  count = page.choices[browser.selected()].hats
+  if not fits(count, count_width) {
+    ui.separator()
+    ui.text("Exactly {numerals.exact(count)}", style: ui.theme().muted)
+  }
+
+  if ui.is_pressed(:left) { browser.skip_color(-1) }
+  if ui.is_pressed(:right) { browser.skip_color(1) }
+  if ui.is_pressed(:enter, help: "choose") { browser.choose() }
+}
+
+fn fits(count: Integer, width: Int) -> Bool { numerals.exact(count).size <= width }
+
+fn choice_line(choice: Tally, count_width: Int) {
+  count = if fits(choice.hats, count_width) {
+    numerals.exact(choice.hats)
+  } else {
+    numerals.in_words(choice.hats)
+  }
+
+  rows = "{choice.stripe.rows}"
+  text = " {choice.stripe.color.name.pad_end(6)} {rows.pad_start(2)} {count.pad_start(count_width)}"
+  ui.styled_text([picture.swatch(choice.stripe.color), Run { text }], wraps: false)
+}
+
+fn finished_hat(page: Page) {
+  ui.row(height: :fill, () => {
+    ui.panel(
+      "Pattern",
+      width: :fill,
+      padding: (1, 0),
+      () => ui.scroll("pattern {page.first}", () => {
+        for line in pattern.lines(page) { ui.styled_text(line) }
+      }),
+    )
+  })
+}
