@@ -5,6 +5,7 @@ import extra/tui { Run, Style }
 import ./browser { Browser }
 import ./catalog { Page }
 import ./counting { Tally }
+import ./hat { Hat }
 import ./numerals
 import ./pattern
 import ./picture
@@ -23,6 +24,8 @@ pub fn show(edit browser: Browser) {
       ui.separator()
       choice_list(edit browser, width - choice_margin)
     })
+
+    previews(browser, columns - width)
   }))
 }
 
@@ -71,8 +74,29 @@ fn choice_line(choice: Tally, count_width: Int) {
   ui.styled_text([picture.swatch(choice.stripe.color), Run { text }], wraps: false)
 }
 
+fn previews(browser: Browser, room: Int) {
+  hat = browser.page().hat_with(browser.selected())
+  ui.row(width: :fill, padding: (1, 0), () => {
+    portrait(hat, min(room - 2, picture.columns_for(hat.tastes)), "Your hat so far")
+  })
+}
+
+// Shows a hat over its caption, halfway down the screen.
+fn portrait(hat: Hat, width: Int, caption: Str) {
+  if width <= 0 { return }
+  ui.column(width: :fixed(width), () => {
+    ui.spacer()
+    ui.canvas(
+      height: :fixed(picture.lines_for(hat.tastes)),
+      (edit frame) => picture.draw_hat(edit frame, hat),
+    )
+    ui.text(caption, align: :center)
+    ui.spacer()
+  })
+}
+
 fn finished_hat(page: Page) {
-  ui.row(height: :fill, () => {
+  ui.with_size((columns, _) => ui.row(height: :fill, () => {
     ui.panel(
       "Pattern",
       width: :fill,
@@ -81,5 +105,8 @@ fn finished_hat(page: Page) {
         for line in pattern.lines(page) { ui.styled_text(line) }
       }),
     )
-  })
+    ui.row(padding: (2, 0), () => {
+      portrait(page.hat, min(columns / 2 - 4, picture.columns_for(page.hat.tastes)), "")
+    })
+  }))
 }

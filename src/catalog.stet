@@ -65,6 +65,13 @@ pub fn Page.first_under(self, at: Size) -> Integer {
   @first.add(add_up(@choices[..at]))
 }
 
+// Returns the hat with the stripe that's at this position among the choices.
+pub fn Page.hat_with(self, at: Size) -> Hat {
+  require at < @choices.size
+
+  (copy @hat).with_stripe(@choices[at].stripe)
+}
+
 // Returns the page of the hats that go on with the choice at this position.
 pub fn Page.open(self, at: Size) -> Page {
   require at < @choices.size
@@ -73,8 +80,7 @@ pub fn Page.open(self, at: Size) -> Page {
   claim result.count.value() == @choices[at].hats.value()
   claim result.first.value() == @first.value() + total(@choices[..at])
 
-  hat = (copy @hat).with_stripe(@choices[at].stripe)
-  Page.new(hat, @first_under(at), @choices[at].hats)
+  Page.new(@hat_with(at), @first_under(at), @choices[at].hats)
 }
 
 // Adds the next stripe of the hat that has this number.

@@ -73,3 +73,21 @@ pub fn Hat.with_stripe(take self, stripe: Stripe) -> Hat {
 
   Hat { ..self, stripes: @stripes + [stripe] }
 }
+
+// The color of each row that's been knitted, from the brim up.
+pub fn Hat.rows(self) -> List<Color> {
+  claim result.size == height(@stripes)
+  claim every color: Color { result.count(row => row == color) <= @bag.rows_of(color) }
+
+  var rows = List<Color>()
+  for at, stripe in @stripes {
+    invariant rows.size == height(@stripes[..at])
+    invariant every color: Color {
+      rows.count(row => row == color) == rows_in(@stripes[..at], color)
+    }
+
+    rows.grow_by(stripe.rows, stripe.color)
+  }
+
+  rows
+}
