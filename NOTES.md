@@ -4,7 +4,7 @@
 - **How small is a small hat?** The knitter chooses, from 8 to 40 rows, which is a newborn's hat in baby yarn.
 - **How are colors entered?** From a card of 16 named colors, so two balls of nearly the same blue count as one color unless one is entered as its neighbor on the card.
 - **Which tastes?** The thinnest stripe, the thickest stripe, even rows only, and using every color.
-- **Where does a surprise print its rows?** On the screen at once. The last hat that was shown is also printed on the terminal after quitting.
+- **Where does a surprise print its rows?** On the screen at once. Quitting while a finished hat is on the screen also prints them on the terminal, where they stay.
 
 ## Rules that must always hold
 1. No hat uses more of a color than my bag holds.

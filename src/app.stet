@@ -1,6 +1,6 @@
 // All of the program's state. It knows nothing about the screen.
 import ./browser { Browser }
-import ./catalog
+import ./catalog { Page }
 import ./setup { Setup }
 
 // `browser` is none while the form is on the screen, so a catalog never outlives its yarn and
@@ -20,3 +20,6 @@ pub fn App.go_back(edit self) {
   edit current = @browser else return
   if not current.go_back() { @close_catalog() }
 }
+
+// The finished hat that's on the screen. Its pattern is printed after the knitter quits.
+pub fn App.hat_to_print(self) -> Frozen<Page>? { @browser?.shown }

@@ -1,5 +1,6 @@
 // Where the knitter is in the catalog.
 import ./catalog { Page }
+import ./surprise
 
 // A page, and which of its choices is highlighted. Pages are shared, since the view copies all of
 // its state at every key.
@@ -46,6 +47,9 @@ pub fn Browser.choose(edit self) {
   next = Frozen.of(@page().open(@selected()))
   if next.hat.is_finished() { @shown = next } else { @trail.push(Bookmark { page: next }) }
 }
+
+// Shows any hat that begins with the stripes that were chosen.
+pub fn Browser.surprise(edit self) { @shown = Frozen.of(surprise.pick(@page().value)) }
 
 // Puts a finished hat away, or else unpicks a stripe. Returns false if there's neither.
 pub fn Browser.go_back(edit self) -> Bool {

@@ -14,8 +14,11 @@ import ./picture
 const choice_margin = 17
 
 pub fn show(edit browser: Browser) {
-  if browser.shown is some(finished) { return finished_hat(finished.value) }
+  if browser.shown is some(finished) { finished_hat(finished.value) } else { choices(edit browser) }
+  if ui.is_pressed(:char('s'), help: "surprise") { browser.surprise() }
+}
 
+fn choices(edit browser: Browser) {
   ui.with_size((columns, _) => ui.row(height: :fill, () => {
     // Counts get more digits on a wide screen.
     width = max(36, columns * 2 / 5)

@@ -6,7 +6,10 @@ import io
 import screen_io { ScreenIo }
 import terminal
 import extra/term_ui as ui
+import extra/tui
 import ./app { App }
+import ./catalog { Page }
+import ./pattern
 import ./view
 
 // Browses every striped baby hat that a bag of leftover yarn could make.
@@ -28,6 +31,11 @@ fn run_on_screen(edit app: App) -> ui.Ending {
   ending
 }
 
+fn print_pattern(page: Page) {
+  palette = terminal.palette(:output)
+  for line in pattern.lines(page) { Console.print(tui.format_runs(line, palette)) }
+}
+
 fn main() -> u8 {
   _ = cli.read<Options>("hats") catch e { return cli.report(e) }
   var app = App.new()
@@ -36,7 +44,10 @@ fn main() -> u8 {
   }
 
   match ending {
-    :quit => 0
+    :quit => {
+      if app.hat_to_print() is some(page) { print_pattern(page.value) }
+      0
+    }
     :interrupted => 130  // as a shell reports Ctrl-C
   }
 }

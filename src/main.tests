@@ -18,6 +18,26 @@ test "q quits, and the terminal is put back" {
   expect Stdout.out.contains("Every Possible Striped Hat")
 }
 
+// What's left on the terminal once the program has given it back.
+fn printed() -> Text {
+  var screen = tui.Pane.new(100, 50, 0)
+  _ = screen.push(Stdout.out.replace("\n", "\r\n"))
+  screen.frame(0).text().trim()
+}
+
+test "a surprise's rows stay on the terminal after quitting" {
+  run_as_written()
+  Stdin.after(1s, "\r\rsq")
+  expect main() == 0
+  expect printed().starts_with("Hat No. ") and printed().contains("Rows 1-2    ██ cream  2 rows")
+}
+
+test "a hat that was put away isn't printed" {
+  run_as_written()
+  Stdin.after(1s, "\rs\x7fq")
+  expect main() == 0 and printed() == ""
+}
+
 test "Ctrl-C isn't a success" {
   run_as_written()
   Stdin.after(1s, "\x03")

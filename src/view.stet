@@ -18,6 +18,7 @@ pub fn show(edit app: App) {
     if ui.is_pressed(:enter, help: "browse the hats") { app.open_catalog() }
   }
 
-  if ui.is_pressed(:char('q'), help: "quit") { ui.quit() }
+  quit_help = if app.hat_to_print() is none { "quit" } else { "quit and print" }
+  if ui.is_pressed(:char('q'), help: quit_help) { ui.quit() }
   ui.key_help()
 }

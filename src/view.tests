@@ -120,3 +120,15 @@ test "changing the yarn starts a new catalog" {
   player.press("8\r")
   expect player.shows("1 hat in all")
 }
+
+test "a surprise keeps the chosen stripes, and going back returns to them" {
+  var player = in_small_catalog()
+  player.press("{down}\r")
+  for _ in 0..5 {
+    player.press("s")
+    expect player.shows("Hat No. 2") and player.shows("Rows 1-4 ██ white")
+  }
+
+  player.press(escape)
+  expect player.shows("1 hat from here")
+}
