@@ -5,7 +5,10 @@ import ./setup { Setup }
 
 // `browser` is none while the form is on the screen, so a catalog never outlives its yarn and
 // tastes.
-pub data App { setup: Setup, browser: Browser? = none }
+pub data App { setup: Setup, browser: Browser? = none, question: Question? = none }
+
+// What's in the dialog that asks for a hat's number.
+pub data Question { typed: Text = "", was_refused: Bool = false }
 
 pub fn App.new() -> App { App { setup: Setup.example() } }
 

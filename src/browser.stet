@@ -1,4 +1,5 @@
 // Where the knitter is in the catalog.
+import big { Integer }
 import ./catalog { Page }
 import ./surprise
 
@@ -50,6 +51,19 @@ pub fn Browser.choose(edit self) {
 
 // Shows any hat that begins with the stripes that were chosen.
 pub fn Browser.surprise(edit self) { @shown = Frozen.of(surprise.pick(@page().value)) }
+
+// Shows the hat that has this number, even if it doesn't begin with the chosen stripes. Returns
+// false if there's none.
+pub fn Browser.look_up(edit self, number: Integer) -> Bool {
+  found = @front().find(number) else return false
+  @shown = Frozen.of(found)
+  true
+}
+
+// Shows the hat that's `step` numbers on from the one that's shown, unless the catalog ends first.
+pub fn Browser.turn(edit self, step: Int) {
+  if @shown is some(page) { _ = @look_up(page.first.add_int(step)) }
+}
 
 // Puts a finished hat away, or else unpicks a stripe. Returns false if there's neither.
 pub fn Browser.go_back(edit self) -> Bool {

@@ -2,6 +2,7 @@
 import big { Integer }
 import extra/term_ui as ui
 import extra/tui { Run, Style }
+import ./app { Question }
 import ./browser { Browser }
 import ./catalog { Page }
 import ./counting { Tally }
@@ -14,8 +15,32 @@ import ./picture
 const choice_margin = 17
 
 pub fn show(edit browser: Browser) {
-  if browser.shown is some(finished) { finished_hat(finished.value) } else { choices(edit browser) }
+  if browser.shown is some(finished) {
+    finished_hat(finished.value)
+    if ui.is_pressed(:left) { browser.turn(-1) }
+    if ui.is_pressed(:right, help: "next") { browser.turn(1) }
+  } else {
+    choices(edit browser)
+  }
+
   if ui.is_pressed(:char('s'), help: "surprise") { browser.surprise() }
+}
+
+// Returns true when the dialog should close.
+pub fn ask_for_number(edit browser: Browser, edit question: Question) -> Bool {
+  var is_done = false
+  ui.dialog("number", "Go to a hat", width: :fixed(72), () => {
+    ui.text(numerals.span(browser.front().first, browser.front().last()), style: ui.theme().muted)
+    if ui.text_input("typed", edit question.typed, placeholder: "its number") {
+      is_done = numerals.parse(question.typed) is some(number) and browser.look_up(number)
+      question.was_refused = not is_done
+    }
+
+    if question.was_refused { ui.text("No hat has that number.", style: ui.theme().error) }
+    if ui.is_pressed(:escape, help: "cancel") { is_done = true }
+  })
+
+  is_done
 }
 
 fn choices(edit browser: Browser) {

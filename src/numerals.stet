@@ -27,6 +27,13 @@ pub fn in_words(count: Integer) -> Text {
   "{digits[..whole]}.{digits[whole..whole + 1]} {thousands[(digits.size - 1) / 3 - 1]}"
 }
 
+// Reads a number that's typed or pasted, with or without its commas.
+pub fn parse(text: Str) -> Integer? { Integer.parse_decimal(text.trim().replace(",", "")) }
+
+test "a number reads back as it was written" (number: Integer) {
+  expect parse(exact(number)) == number
+}
+
 test "numbers are written exactly, or by name" {
   expect hats(Integer.from_int(1)) == "1 hat" and hats(Integer.from_int(1200)) == "1,200 hats"
   expect in_words(Integer.from_int(999)) == "999"

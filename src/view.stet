@@ -1,7 +1,7 @@
 // Chooses the screen, and has what all screens share.
 import extra/term_ui as ui
 import extra/tui { Style }
-import ./app { App }
+import ./app { App, Question }
 import ./browser_view
 import ./setup_view
 
@@ -10,6 +10,12 @@ import ./setup_view
 pub fn show(edit app: App) {
   if edit app.browser is some(browser) {
     browser_view.show(edit browser)
+    if ui.is_pressed(:char('g'), help: "go to") { app.question = Question {} }
+    if edit app.question is some(question)
+        and browser_view.ask_for_number(edit browser, edit question) {
+      app.question = none
+    }
+
     if ui.is_pressed(:escape, help: "back") or ui.is_pressed(:backspace) { app.go_back() }
     if ui.is_pressed(:char('y'), help: "yarn") { app.close_catalog() }
   } else {

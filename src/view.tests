@@ -132,3 +132,34 @@ test "a surprise keeps the chosen stripes, and going back returns to them" {
   player.press(escape)
   expect player.shows("1 hat from here")
 }
+
+test "a number finds its hat, wherever the knitter is" {
+  var player = in_small_catalog()
+  player.press("\rg4\r")
+  expect player.shows("Hat No. 4") and player.shows("Rows 1-5 ██ cream 5 rows")
+  player.press(backspace)
+  expect player.shows("5 rows to go")
+}
+
+test "a number that names no hat is refused" {
+  var player = in_small_catalog()
+  player.press("g{each("", "0", "6", "-1", "q", "2.0", "9".repeat(80))}\r")
+  expect player.shows("No hat has that number") and player.app.hat_to_print() is none
+  player.press(escape)
+  expect player.app.question is none and player.shows("5 hats in all")
+}
+
+test "left and right turn from hat to hat, and stop at the ends" {
+  var player = in_small_catalog()
+  player.press("g2\r{left}{left}")
+  expect player.shows("Hat No. 1")
+  player.press(right.repeat(6))
+  expect player.shows("Hat No. 5") and player.shows("Rows 1-8 ██ cream")
+}
+
+test "a hat keeps its number when the same yarn is entered another way" {
+  up = "\x1b[A"
+  first = after("e14{down}20\rg1,000\r")
+  second = after("e{down}{down}5{up}20{down}0{up}{up}14\rg1000\r")
+  expect first.shows("Hat No. 1,000") and first.screen == second.screen
+}
