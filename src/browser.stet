@@ -1,11 +1,12 @@
 // Where the knitter is in the catalog.
 import big { Integer }
 import ./catalog { Page }
+import ./shelf { Sample }
 import ./surprise
 
-// A page, and which of its choices is highlighted. Pages are shared, since the view copies all of
-// its state at every key.
-data Bookmark { page: Frozen<Page>, selected: Size = 0 }
+// A page, which of its choices is highlighted, and some hats from under that one. Pages are shared,
+// since the view copies all of its state at every key.
+data Bookmark { page: Frozen<Page>, selected: Size = 0, samples: List<Sample> = [] }
 
 pub type Browser {
   // The front page, and then one for each stripe that was chosen. None is a finished hat's.
@@ -29,7 +30,29 @@ pub fn Browser.selected(self) -> Size { @trail[@trail.size - 1].selected }
 pub fn Browser.select(edit self, at: Size) {
   require at < @page().choices.size
 
-  @trail[@trail.size - 1].selected = at
+  if at != @selected() {
+    @trail[@trail.size - 1] = Bookmark { page: @page(), selected: at }
+  }
+}
+
+pub fn Browser.samples(self) -> [Sample] { @trail[@trail.size - 1].samples }
+
+// How many samples there will be, if the screen has room for `slots`.
+pub fn Browser.sample_count(self, slots: Size) -> Int {
+  shelf.sample_count(@page().choices[@selected()].hats, slots)
+}
+
+pub fn Browser.has_samples_to_knit(self, slots: Size) -> Bool {
+  @samples().size != @sample_count(slots)
+    or @samples().any(sample => not sample.page.hat.is_finished())
+}
+
+// Does one page's worth of work on the samples.
+pub fn Browser.knit_samples(edit self, slots: Size) {
+  wanted = @sample_count(slots)
+  edit here = @trail[@trail.size - 1]
+  if here.samples.size == wanted { return shelf.knit_stripe(edit here.samples) }
+  here.samples = shelf.pick_samples(Frozen.of(here.page.open(here.selected)), slots)
 }
 
 // Moves to the thinnest stripe of the next color that has any, or of the one before if `step`

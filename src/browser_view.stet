@@ -13,6 +13,12 @@ import ./picture
 
 // What a choice's line has besides its count, with the panel's border and the scrollbar.
 const choice_margin = 17
+const min_list_width = 36
+
+// This leaves room for a caption.
+const min_portrait_width = 18
+const portrait_gap = 2
+const knitting_beat = 30ms
 
 pub fn show(edit browser: Browser) {
   if browser.shown is some(finished) {
@@ -45,15 +51,16 @@ pub fn ask_for_number(edit browser: Browser, edit question: Question) -> Bool {
 
 fn choices(edit browser: Browser) {
   ui.with_size((columns, _) => ui.row(height: :fill, () => {
-    // Counts get more digits on a wide screen.
-    width = max(36, columns * 2 / 5)
+    // Long counts get more digits on a wide screen.
+    longest_line = choice_margin + numerals.exact(browser.front().count).size
+    width = max(min_list_width, min(longest_line, columns * 2 / 5))
     ui.panel(page_title(browser.page().value), width: :fixed(width), () => {
       page_summary(browser.page().value)
       ui.separator()
       choice_list(edit browser, width - choice_margin)
     })
 
-    previews(browser, columns - width)
+    previews(edit browser, columns - width)
   }))
 }
 
@@ -102,10 +109,25 @@ fn choice_line(choice: Tally, count_width: Int) {
   ui.styled_text([picture.swatch(choice.stripe.color), Run { text }], wraps: false)
 }
 
-fn previews(browser: Browser, room: Int) {
+// Shows the hat with the highlighted stripe, and beside it some ways to finish it.
+fn previews(edit browser: Browser, room: Int) {
   hat = browser.page().hat_with(browser.selected())
-  ui.row(width: :fill, padding: (1, 0), () => {
-    portrait(hat, min(room - 2, picture.columns_for(hat.tastes)), "Your hat so far")
+  narrowest = max(min_portrait_width, picture.columns_for(hat.tastes) * 3 / 4)
+  places = max(2, room / (narrowest + portrait_gap))
+  width = room / places - portrait_gap
+  slots = Size(places - 1)
+  if browser.has_samples_to_knit(slots) and ui.every("knit", knitting_beat) {
+    browser.knit_samples(slots)
+  }
+
+  ui.row(width: :fill, gap: portrait_gap, padding: (1, 0), () => {
+    if not hat.is_finished() { portrait(hat, width, "Your hat so far") }
+    for at in 0..browser.sample_count(slots) {
+      match browser.samples().get(at) {
+        some(sample) => portrait(sample.page.hat, width, "No. {numerals.exact(sample.number)}")
+        none => portrait(hat, width, " ")
+      }
+    }
   })
 }
 
@@ -118,7 +140,7 @@ fn portrait(hat: Hat, width: Int, caption: Str) {
       height: :fixed(picture.lines_for(hat.tastes)),
       (edit frame) => picture.draw_hat(edit frame, hat),
     )
-    ui.text(caption, align: :center)
+    ui.label(caption, align: :center)
     ui.spacer()
   })
 }

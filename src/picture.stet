@@ -26,17 +26,19 @@ pub fn lines_for(wanted: Tastes) -> Int { wanted.hat_rows.ceil_div(2) }
 // How many columns give a hat its natural shape.
 pub fn columns_for(wanted: Tastes) -> Int { wanted.hat_rows + 2 }
 
-// Draws the hat as wide as the frame, with its brim on the last line. Rows that haven't been chosen
-// are faint stitches.
+// Draws the hat with its brim on the frame's last line, squeezed if the frame is narrow. Rows that
+// haven't been chosen are faint stitches.
 pub fn draw_hat(edit frame: Frame, hat: Hat) {
   rows = hat.rows()
+  width = min(frame.columns, columns_for(hat.tastes))
+  margin = (frame.columns - width) / 2
   for line in 0..lines_for(hat.tastes) {
-    for column in 0..frame.columns {
+    for column in 0..width {
       (text, style) = cell(
-        stitch_at(rows, hat.tastes.hat_rows, frame.columns, 2 * line + 1, column),
-        stitch_at(rows, hat.tastes.hat_rows, frame.columns, 2 * line, column),
+        stitch_at(rows, hat.tastes.hat_rows, width, 2 * line + 1, column),
+        stitch_at(rows, hat.tastes.hat_rows, width, 2 * line, column),
       )
-      frame.put(column, frame.rows - 1 - line, text, style)
+      frame.put(margin + column, frame.rows - 1 - line, text, style)
     }
   }
 }

@@ -1,5 +1,6 @@
 // A Session runs the view with no terminal.
 import ./counting
+import ./model
 import ./tastes { Tastes }
 import ./yarn { Bag }
 
@@ -162,4 +163,46 @@ test "a hat keeps its number when the same yarn is entered another way" {
   first = after("e14{down}20\rg1,000\r")
   second = after("e{down}{down}5{up}20{down}0{up}{up}14\rg1000\r")
   expect first.shows("Hat No. 1,000") and first.screen == second.screen
+}
+
+fn Player.wait(edit self, beats: Int) {
+  for _ in 0..beats {
+    @session.advance(30ms)
+    @press("")
+  }
+}
+
+test "the previews follow the highlighted stripe, and then the screen rests" {
+  var player = in_small_catalog()
+  player.press(down + down)
+  player.wait(3)
+  expect player.shows("Your hat so far No. 3") and player.session.next_timeout() is none
+  player.press(down)
+  expect not player.shows("No. 3")
+  player.wait(3)
+  expect player.shows("Your hat so far No. 4")
+}
+
+test "a screen of any size can be drawn" (columns: u8, rows: u8) {
+  var player = in_small_catalog()
+  player.session.resize((Int(columns), Int(rows)))
+  for keys in ["", "g", escape, "s", "y"] {
+    player.press(keys)
+    player.wait(2)
+  }
+
+  expect player.app.browser is none
+}
+
+test "no keys or clicks show a hat that the bag can't make" (choices: List<u8>) {
+  var player = in_small_catalog()
+  for choice in choices {
+    events = player.session.active_events()
+    player.session.send_event(events[choice % events.size])
+    player.wait(1)
+    page = player.app.hat_to_print() else continue
+    (form, rows) = (player.app.setup, page.hat.rows())
+    expect rows.size == form.tastes.hat_rows and model.is_tasteful(rows, form.bag, form.tastes)
+    expect rows.all(color => rows.count(row => row == color) <= form.bag.rows_of(color))
+  }
 }
