@@ -13,6 +13,10 @@ import ./picture
 
 // What a choice's line has besides its count, with the panel's border and the scrollbar.
 const choice_margin = 17
+const border = 2
+
+// The border, the padding and the scrollbar around a pattern.
+const pattern_margin = 5
 const min_list_width = 36
 
 // This leaves room for a caption.
@@ -55,9 +59,9 @@ fn choices(edit browser: Browser) {
     longest_line = choice_margin + numerals.exact(browser.front().count).size
     width = max(min_list_width, min(longest_line, columns * 2 / 5))
     ui.panel(page_title(browser.page().value), width: :fixed(width), () => {
-      page_summary(browser.page().value)
+      page_summary(browser.page().value, width - border)
       ui.separator()
-      choice_list(edit browser, width - choice_margin)
+      choice_list(edit browser, width)
     })
 
     previews(edit browser, columns - width)
@@ -69,14 +73,19 @@ fn page_title(page: Page) -> Text {
   "Choose stripe {page.hat.stripes.size + 1}, {page.hat.rows_to_go().with_noun("row", "rows")} to go"
 }
 
-fn page_summary(page: Page) {
+fn page_summary(page: Page, width: Int) {
   scope = if page.hat.stripes.is_empty() { "in all" } else { "from here" }
-  ui.text("{numerals.hats(page.count)} {scope}", style: Style { bold: true })
-  ui.text(numerals.span(page.first, page.last()), style: ui.theme().muted)
+  paragraph("{numerals.hats(page.count)} {scope}", width, Style { bold: true })
+  paragraph(numerals.span(page.first, page.last()), width, ui.theme().muted)
 }
 
-fn choice_list(edit browser: Browser, count_width: Int) {
+fn paragraph(text: Str, width: Int, style: Style) {
+  ui.text(numerals.wrap(text, width).join("\n"), style: style)
+}
+
+fn choice_list(edit browser: Browser, width: Int) {
   page = browser.page()
+  count_width = width - choice_margin
 
   // Each page has a list of its own, which keeps its own scroll position.
   name = "choices {page.hat.stripes.size}"
@@ -87,7 +96,7 @@ fn choice_list(edit browser: Browser, count_width: Int) {
   count = page.choices[browser.selected()].hats
   if not fits(count, count_width) {
     ui.separator()
-    ui.text("Exactly {numerals.exact(count)}", style: ui.theme().muted)
+    paragraph("Exactly {numerals.exact(count)}", width - border, ui.theme().muted)
   }
 
   if ui.is_pressed(:left) { browser.skip_color(-1) }
@@ -121,7 +130,7 @@ fn previews(edit browser: Browser, room: Int) {
   }
 
   ui.row(width: :fill, gap: portrait_gap, padding: (1, 0), () => {
-    if not hat.is_finished() { portrait(hat, width, "Your hat so far") }
+    if not hat.is_finished() { portrait(hat, width, "With this stripe") }
     for at in 0..browser.sample_count(slots) {
       match browser.samples().get(at) {
         some(sample) => portrait(sample.page.hat, width, "No. {numerals.exact(sample.number)}")
@@ -147,16 +156,19 @@ fn portrait(hat: Hat, width: Int, caption: Str) {
 
 fn finished_hat(page: Page) {
   ui.with_size((columns, _) => ui.row(height: :fill, () => {
-    ui.panel(
-      "Pattern",
-      width: :fill,
-      padding: (1, 0),
-      () => ui.scroll("pattern {page.first}", () => {
-        for line in pattern.lines(page) { ui.styled_text(line) }
-      }),
-    )
-    ui.row(padding: (2, 0), () => {
-      portrait(page.hat, min(columns / 2 - 4, picture.columns_for(page.hat.tastes)), "")
+    hat_width = min(columns / 2, picture.columns_for(page.hat.tastes) + 2 * portrait_gap)
+    ui.panel("Pattern", width: :fill, padding: (1, 0), () => {
+      pattern_lines(page, columns - hat_width - pattern_margin)
     })
+
+    ui.row(padding: (portrait_gap, 0), () => portrait(page.hat, hat_width - 2 * portrait_gap, ""))
   }))
+}
+
+fn pattern_lines(page: Page, width: Int) {
+  ui.scroll("pattern {page.first}", () => {
+    for line in pattern.lines(page) {
+      if line is [run] { paragraph(run.text, width, run.style) } else { ui.styled_text(line) }
+    }
+  })
 }

@@ -27,6 +27,28 @@ pub fn in_words(count: Integer) -> Text {
   "{digits[..whole]}.{digits[whole..whole + 1]} {thousands[(digits.size - 1) / 3 - 1]}"
 }
 
+// Splits text into lines of up to `width`, at a space or after a comma, so that a number that's too
+// long for one line breaks between its thousands.
+pub fn wrap(text: Str, width: Int) -> List<Text> {
+  var lines = List<Text>(), line = ""
+  for piece in text.replace(",", ",\n").replace(" ", " \n").split('\n') {
+    if not line.is_empty() and line.size + piece.trim_end().size > width {
+      lines.push(line.trim_end())
+      line.clear()
+    }
+
+    line.add(piece)
+  }
+
+  lines + [line]
+}
+
+test wrap {
+  "Nos. 1 to 56,879,124,883", 24 => ["Nos. 1 to 56,879,124,883"]
+  "Nos. 1 to 56,879,124,883", 20 => ["Nos. 1 to 56,879,", "124,883"]
+  "1,024 hats", 5                => ["1,024", "hats"]
+}
+
 // Reads a number that's typed or pasted, with or without its commas.
 pub fn parse(text: Str) -> Integer? { Integer.parse_decimal(text.trim().replace(",", "")) }
 

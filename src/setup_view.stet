@@ -15,7 +15,12 @@ pub fn show(edit form: Setup) {
     ui.panel("Rows of yarn in the bag", width: :fill, padding: (1, 0), () => bag_list(edit form))
     ui.column(width: :fill, () => {
       ui.panel("Tastes", height: :fit, padding: (1, 0), () => taste_list(edit form))
-      ui.panel("These make", height: :fill, gap: 1, padding: (1, 1), () => outcome(form))
+      ui.panel(
+        "These make",
+        height: :fill,
+        padding: (1, 1),
+        () => ui.with_size((columns, _) => outcome(form, columns)),
+      )
     })
   })
 }
@@ -79,8 +84,10 @@ fn taste_value(wanted: Tastes, taste: Taste) -> Text {
   }
 }
 
-fn outcome(form: Setup) {
-  ui.text(numerals.hats(form.count), style: Style { bold: true }, align: :center)
+fn outcome(form: Setup, width: Int) {
+  count = numerals.wrap(numerals.hats(form.count), width).join("\n")
+  ui.text(count, style: Style { bold: true }, align: :center)
+  ui.label(" ")
   if form.count.is_zero() {
     ui.text(form.advice(), align: :center)
   } else if form.count.compare(big.Integer.from_int(1_000_000)) >= 0 {

@@ -176,11 +176,11 @@ test "the previews follow the highlighted stripe, and then the screen rests" {
   var player = in_small_catalog()
   player.press(down + down)
   player.wait(3)
-  expect player.shows("Your hat so far No. 3") and player.session.next_timeout() is none
+  expect player.shows("With this stripe No. 3") and player.session.next_timeout() is none
   player.press(down)
   expect not player.shows("No. 3")
   player.wait(3)
-  expect player.shows("Your hat so far No. 4")
+  expect player.shows("With this stripe No. 4")
 }
 
 test "a screen of any size can be drawn" (columns: u8, rows: u8) {
