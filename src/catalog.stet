@@ -3,6 +3,7 @@
 import big { Integer }
 import ./counting { Tally }
 import ./hat { Hat }
+import ./numbering { end_number, first_number, is_numbered, offered, total }
 import ./tastes { Tastes }
 import ./yarn { Bag }
 
@@ -19,8 +20,25 @@ pub type Page {
   claim if @hat.is_finished() { @count.value() == 1 }
   // Every choice keeps the rules, and has some hats under it.
   claim every choice in @choices { @hat.can_take(choice.stripe) and choice.hats.value() > 0 }
+  // The choices and the numbers depend on nothing but the yarn, the tastes and the stripes.
+  claim @choices == offered(@hat) and is_numbered(@hat)
+  claim @first.value() == first_number(@hat) and @first.value() + @count.value() == end_number(@hat)
 
-pub spec fn total(choices: [Tally]) -> Int { choices.sum(choice => choice.hats.value()) }
+// With the same yarn and tastes, two finished hats have the same number just when they're the same
+// hat, however each was reached.
+pub proof fn each_number_names_one_hat(a: Page, b: Page) {
+  require a.hat.bag == b.hat.bag and a.hat.tastes == b.hat.tastes
+  require a.hat.is_finished() and b.hat.is_finished()
+  claim (a.first.value() == b.first.value()) == (a.hat.stripes == b.hat.stripes)
+
+  if a.hat.stripes != b.hat.stripes {
+    numbering.only_itself_begins_a_finished_hat(a.hat, b.hat)
+    numbering.only_itself_begins_a_finished_hat(b.hat, a.hat)
+    numbering.branches_share_no_number(a.hat, b.hat)
+  } else {
+    prove a.hat == b.hat
+  }
+}
 
 pub spec fn Page.covers(self, number: Int) -> Bool {
   @first.value() <= number < @first.value() + @count.value()
@@ -36,6 +54,9 @@ pub fn front_page(bag: Bag, tastes: Tastes) -> Page {
 
 // The choices are counted afresh, and not by dividing up `count`, so each checks the other.
 fn Page.new(take hat: Hat, take first: Integer, take count: Integer) -> Page {
+  proved require is_numbered(hat) and first.value() == first_number(hat)
+  proved require hat.stripes.is_empty() or first.value() + count.value() == end_number(hat)
+
   choices = counting.tally_next_stripes(hat)
   recount = if hat.is_finished() { Integer.from_int(1) } else { add_up(choices) }
   if recount.compare(count) != 0 { panic("the choices don't add up to the page's count") }
@@ -80,7 +101,10 @@ pub fn Page.open(self, at: Size) -> Page {
   claim result.count.value() == @choices[at].hats.value()
   claim result.first.value() == @first.value() + total(@choices[..at])
 
-  Page.new(@hat_with(at), @first_under(at), @choices[at].hats)
+  hat = @hat_with(at)
+  prove hat.unpicked() == @hat
+  proof numbering.sums_around(@choices, at)
+  Page.new(hat, @first_under(at), @choices[at].hats)
 }
 
 // Adds the next stripe of the hat that has this number.

@@ -17,6 +17,12 @@ import ./yarn { Bag, Color }
 // A stripe that can come next, and how many finished hats go on that way.
 pub data Tally { stripe: Stripe, hats: Integer }
 
+pub spec fn is_in_order(tallies: [Tally]) -> Bool {
+  every j in 0..tallies.size {
+    every i in 0..j { tallies[i].stripe.is_before(tallies[j].stripe) }
+  }
+}
+
 pub fn count_hats(bag: Bag, tastes: Tastes) -> Integer {
   hat = Hat.new(bag, tastes)
   blocks = Blocks.new(tastes, tastes.hat_rows)
@@ -26,6 +32,7 @@ pub fn count_hats(bag: Bag, tastes: Tastes) -> Integer {
 // Returns each next stripe that leads to a finished hat, by color and then from thin to thick.
 pub fn tally_next_stripes(hat: Hat) -> List<Tally> {
   claim every tally in result { hat.can_take(tally.stripe) and tally.hats.value() > 0 }
+  claim is_in_order(result)
 
   tally_balls(hat, balls_left(hat), Fillings.new(hat), Blocks.new(hat.tastes, hat.rows_to_go()))
 }
@@ -33,7 +40,15 @@ pub fn tally_next_stripes(hat: Hat) -> List<Tally> {
 // The rest of a hat takes from `fewest` to `most` rows of this color.
 data Ball { color: Color, fewest: Int, most: Int }
 
+spec fn is_by_color(balls: [Ball]) -> Bool {
+  every j in 0..balls.size {
+    every i in 0..j { Int(balls[i].color) < Int(balls[j].color) }
+  }
+}
+
 fn balls_left(hat: Hat) -> List<Ball> {
+  claim is_by_color(result)
+
   Color.all.filter(color => hat.yarn_left(color) > 0).map(color => Ball {
     color,
     fewest: if hat.still_needs(color) { 1 } else { 0 },
@@ -44,7 +59,12 @@ fn balls_left(hat: Hat) -> List<Ball> {
 // `others` has every color but those in `balls`. Each color needs the fillings of all the rest, and
 // halving the list lets them share most of that work.
 fn tally_balls(hat: Hat, balls: [Ball], others: Fillings, blocks: Blocks) -> List<Tally> {
+  proved require is_by_color(balls)
   claim every tally in result { hat.can_take(tally.stripe) and tally.hats.value() > 0 }
+  claim is_in_order(result)
+  claim every tally in result {
+    any ball in balls { ball.color == tally.stripe.color }
+  }
 
   if balls.is_empty() { return [] }
   if balls is [ball] { return tally_ball(hat, ball, others, blocks) }
@@ -57,9 +77,17 @@ fn tally_balls(hat: Hat, balls: [Ball], others: Fillings, blocks: Blocks) -> Lis
 
 fn tally_ball(hat: Hat, ball: Ball, others: Fillings, blocks: Blocks) -> List<Tally> {
   claim every tally in result { hat.can_take(tally.stripe) and tally.hats.value() > 0 }
+  claim is_in_order(result)
+  claim every tally in result { tally.stripe.color == ball.color }
 
   var tallies = List<Tally>()
   for rows in 1..=ball.most {
+    invariant every tally in tallies {
+      tally.stripe.color == ball.color and tally.stripe.rows < rows
+    }
+
+    invariant is_in_order(tallies)
+
     stripe = Stripe { color: ball.color, rows }
     if not hat.can_take(stripe) { continue }
 

@@ -4,6 +4,11 @@ import ./yarn { Bag, Color }
 
 pub data Stripe { color: Color, rows: StripeRows }
 
+// The catalog's order: by color, and then from thin to thick.
+pub spec fn Stripe.is_before(self, other: Stripe) -> Bool {
+  Int(@color) < Int(other.color) or (@color == other.color and @rows < other.rows)
+}
+
 // The stripes go from the brim to the crown.
 pub type Hat {
   pub readonly bag: Bag,
@@ -30,6 +35,11 @@ pub spec fn height(stripes: [Stripe]) -> Int { stripes.sum(stripe => stripe.rows
 
 pub spec fn rows_in(stripes: [Stripe], color: Color) -> Int {
   stripes.sum(stripe => if stripe.color == color { stripe.rows } else { 0 })
+}
+
+// The hat as it was before its last stripe.
+pub spec fn Hat.unpicked(self) -> Hat {
+  if @stripes.size == 0 { self } else { Hat { ..self, stripes: @stripes[..@stripes.size - 1] } }
 }
 
 // Returns a hat that has no stripes yet.
