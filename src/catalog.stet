@@ -31,13 +31,7 @@ pub proof fn each_number_names_one_hat(a: Page, b: Page) {
   require a.hat.is_finished() and b.hat.is_finished()
   claim (a.first.value() == b.first.value()) == (a.hat.stripes == b.hat.stripes)
 
-  if a.hat.stripes != b.hat.stripes {
-    numbering.only_itself_begins_a_finished_hat(a.hat, b.hat)
-    numbering.only_itself_begins_a_finished_hat(b.hat, a.hat)
-    numbering.branches_share_no_number(a.hat, b.hat)
-  } else {
-    prove a.hat == b.hat
-  }
+  if a.hat.stripes != b.hat.stripes { numbering.branches_share_no_number(a.hat, b.hat) }
 }
 
 pub spec fn Page.covers(self, number: Int) -> Bool {

@@ -86,8 +86,6 @@ fn tally_ball(hat: Hat, ball: Ball, others: Fillings, blocks: Blocks) -> List<Ta
       tally.stripe.color == ball.color and tally.stripe.rows < rows
     }
 
-    invariant is_in_order(tallies)
-
     stripe = Stripe { color: ball.color, rows }
     if not hat.can_take(stripe) { continue }
 

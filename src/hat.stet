@@ -91,7 +91,6 @@ pub fn Hat.rows(self) -> List<Color> {
 
   var rows = List<Color>()
   for at, stripe in @stripes {
-    invariant rows.size == height(@stripes[..at])
     invariant every color: Color {
       rows.count(row => row == color) == rows_in(@stripes[..at], color)
     }

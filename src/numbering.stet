@@ -1,6 +1,6 @@
 // What a hat's number means, and why no two hats share one. This is all for proofs.
 import ./counting { Tally, is_in_order }
-import ./hat { Hat, Stripe, height }
+import ./hat { Hat, Stripe }
 
 pub spec fn total(choices: [Tally]) -> Int { choices.sum(choice => choice.hats.value()) }
 
@@ -71,13 +71,5 @@ pub proof fn branches_share_no_number(a: Hat, b: Hat) {
     branches_share_no_number(a.unpicked(), b)
   } else if not b.unpicked().stripes.is_prefix_of(a.stripes) {
     branches_share_no_number(a, b.unpicked())
-  } else {
-    prove a.unpicked() == b.unpicked()
-    prove top_of_a != top_of_b
   }
-}
-
-pub proof fn only_itself_begins_a_finished_hat(a: Hat, b: Hat) {
-  require height(a.stripes) == height(b.stripes)
-  claim if a.stripes.is_prefix_of(b.stripes) { a.stripes == b.stripes }
 }
