@@ -24,6 +24,22 @@ test "the largest counts are exact" {
   expect single_rows == Integer.from_int(15).pow(39).mul_int(16)
 }
 
+// These were worked out by another program, which went stripe by stripe.
+test "full-size hats from bags that run short" {
+  example: List<(Color, yarn.BallRows)> = [
+    (:cream, 16),
+    (:yellow, 6),
+    (:pink, 10),
+    (:sky, 12),
+    (:teal, 8),
+  ]
+  expect count_of(example, Tastes { hat_rows: 28, thinnest: 2, thickest: 8 }) == "56879124883"
+
+  uneven = Bag.of([(:white, 20), (:red, 3), (:plum, 9), (:navy, 14), (:black, 5)])
+  tastes = Tastes { hat_rows: 40, thickest: 3, wants_every_color: true }
+  expect count_hats(uneven, tastes).decimal() == "2574881173993374140795280"
+}
+
 test "the counts agree with a list of every hat" (world: SmallWorld, turns: List<u8>) {
   var listed = model.every_hat(world.bag(), world.tastes()).map(rows => model.stripes_of(rows))
   expect count_hats(world.bag(), world.tastes()).to_int() == listed.size
