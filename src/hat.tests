@@ -1,6 +1,11 @@
 fn hat_of(tastes: Tastes, stripes: [(Color, StripeRows)]) -> Hat {
   var hat = Hat.new(Bag.of([(:red, 6), (:sky, 20), (:mint, 2)]), tastes)
-  for (color, rows) in stripes { hat = hat.with_stripe(Stripe { color, rows }) }
+  for (color, rows) in stripes {
+    stripe = Stripe { color, rows }
+    if not hat.can_take(stripe) { panic("the test's own stripes break a rule") }
+    hat = hat.with_stripe(stripe)
+  }
+
   hat
 }
 

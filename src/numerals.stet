@@ -49,10 +49,13 @@ test wrap {
   "1,024 hats", 5                => ["1,024", "hats"]
 }
 
-// Reads a number that's typed or pasted, with or without its commas.
+// Reads a number that's typed or pasted, with or without its commas. One with more than 5,000
+// digits is none, which does no harm, since no catalog has so many hats.
 pub fn parse(text: Str) -> Integer? { Integer.parse_decimal(text.trim().replace(",", "")) }
 
-test "a number reads back as it was written" (number: Integer) {
+// 21 bytes hold the number of any hat.
+test "a hat's number reads back as it was written" (bytes: [u8; 21]) {
+  number = big.Nat.from_bytes(bytes).to_integer()
   expect parse(exact(number)) == number
 }
 

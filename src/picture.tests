@@ -3,7 +3,11 @@ import ./yarn { Bag }
 
 fn drawn(hat_rows: tastes.HatRows, stripes: [Stripe], width: Int) -> Frame {
   var hat = Hat.new(Bag.of([(:red, 40), (:sky, 40)]), Tastes { hat_rows })
-  for stripe in stripes { hat = hat.with_stripe(stripe) }
+  for stripe in stripes {
+    if not hat.can_take(stripe) { panic("the test's own stripes break a rule") }
+    hat = hat.with_stripe(stripe)
+  }
+
   var frame = Frame.new((width, lines_for(hat.tastes)))
   draw_hat(edit frame, hat)
   frame

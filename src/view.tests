@@ -150,6 +150,12 @@ test "a number that names no hat is refused" {
   expect player.app.question is none and player.shows("5 hats in all")
 }
 
+test "a pasted number of thousands of digits is refused" {
+  var player = in_small_catalog()
+  player.press("g\x1b[200~{"9".repeat(5010)}\x1b[201~\r")
+  expect player.shows("No hat has that number")
+}
+
 test "left and right turn from hat to hat, and stop at the ends" {
   var player = in_small_catalog()
   player.press("g2\r{left}{left}")
