@@ -106,6 +106,7 @@ pub fn Page.toward(self, number: Integer) -> Page {
   require @has(number) and not @hat.is_finished()
   claim result.covers(number.value())
   claim @hat.stripes.is_prefix_of(result.hat.stripes)
+  claim result.hat.stripes.size == @hat.stripes.size + 1
   claim result.hat.bag == @hat.bag and result.hat.tastes == @hat.tastes
 
   var end = @first

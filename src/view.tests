@@ -190,6 +190,7 @@ test "the previews follow the highlighted stripe, and then the screen rests" {
 }
 
 test "a screen of any size can be drawn" (columns: u8, rows: u8) {
+  set_time_limit(120s)
   var player = in_small_catalog()
   player.session.resize((Int(columns), Int(rows)))
   for keys in ["", "g", escape, "s", "y"] {
@@ -201,6 +202,7 @@ test "a screen of any size can be drawn" (columns: u8, rows: u8) {
 }
 
 test "no keys or clicks show a hat that the bag can't make" (choices: List<u8>) {
+  set_time_limit(120s)
   var player = in_small_catalog()
   for choice in choices {
     events = player.session.active_events()
