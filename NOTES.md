@@ -1,7 +1,7 @@
 # Notes
 
 ## Open questions about the spec
-- **How small is a small hat?** The knitter chooses, from 8 to 40 rows, which is a newborn's hat in baby yarn.
+- **How small is a small hat?** The knitter chooses, from 8 to 40 rows. A newborn's hat takes about 40.
 - **How are colors entered?** From a card of 16 named colors, so two balls of nearly the same blue count as one color unless one is entered as its neighbor on the card.
 - **Which tastes?** The thinnest stripe, the thickest stripe, even rows only, and using every color.
 - **Where does a surprise print its rows?** On the screen at once. Quitting while a finished hat is on the screen also prints them on the terminal, where they stay.
@@ -17,3 +17,11 @@
 ## Other rules
 - A hat is its rows from the brim to the crown. Stripes that touch have different colors, and a hat of one color is one stripe.
 - Every row takes the same amount of yarn, even where the crown narrows.
+- Hats are numbered from 1, by their first stripe, then their second and so on. Stripes are in the card's order of colors, and then from thin to thick.
+- A stripe is only offered if some hat can be finished after it, and a bag that makes no hat doesn't open a catalog.
+- A color covers from 0 to 999 rows. A key that would take a value out of its range does nothing.
+- The thinnest and thickest stripes push each other along, so they never cross.
+- "Use every color" means every color that the bag has any of.
+- A count that's too long for its line is cut short to its name, as in "12.3 trillion", and is shown exactly when it's highlighted.
+- Going to a number, or turning from hat to hat, covers the whole catalog. It leaves the chosen stripes as they were, and the next surprise still begins with them.
+- Going back to the yarn forgets the chosen stripes.
