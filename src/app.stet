@@ -13,6 +13,7 @@ pub data Question { typed: Text = "", was_refused: Bool = false }
 pub fn App.new() -> App { App { setup: Setup.example() } }
 
 pub fn App.open_catalog(edit self) {
+  @setup.stop_typing()
   if @setup.count.is_zero() { return }
   @browser = Browser.new(catalog.front_page(@setup.bag, @setup.tastes))
 }

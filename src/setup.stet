@@ -59,6 +59,8 @@ pub fn Setup.type_digit(edit self, digit: Int) {
   @is_typing = true
 }
 
+pub fn Setup.stop_typing(edit self) { @is_typing = false }
+
 pub fn Setup.delete_digit(edit self) {
   @set_rows(@bag.rows_of(@color) / 10)
   @is_typing = true

@@ -44,6 +44,7 @@ fn bag_list(edit form: Setup) {
   })
 
   form.select_color(Color.all[selected])
+  if not ui.has_focus("bag") { form.stop_typing() }
 
   if ui.is_pressed(:left) { form.add_rows(-1) }
   if ui.is_pressed(:right) { form.add_rows(1) }

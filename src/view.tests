@@ -44,6 +44,10 @@ test "the first digit replaces a ball's rows, and they stay in range" {
   expect after("{left}{right}").app.setup.bag.rows_of(:white) == 1
 }
 
+test "a number starts afresh after leaving the bag and coming back" {
+  expect after("12{each("\t\t", "\ry")}5").app.setup.bag.rows_of(:white) == 5
+}
+
 test "each taste can be changed" {
   expect after("\t{left}{down}{right}{down}{left}{down}{right}{down}{left}").app.setup.tastes
     == Tastes {
