@@ -1,17 +1,6 @@
+import ./fakes { EveryByte }
 import ./tastes { Tastes }
 import ./yarn { Bag }
-
-// Gives every byte in turn, so that 256 draws are exactly fair.
-type EveryByte { next: u8 = 0 }
-
-EveryByte is Random {
-  fn below(self, _n: Int) -> Int { panic("a surprise only asks for bytes") }
-
-  fn bytes(edit self, n: Int) -> List<u8> {
-    @next = @next +% 1
-    List.filled(n, @next)
-  }
-}
 
 test "every remaining hat is as likely as any other" with Random = EveryByte {} {
   // After one red row at the brim, the other can be any of the top 6.

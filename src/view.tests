@@ -1,5 +1,6 @@
 // A Session runs the view with no terminal.
 import ./counting
+import ./fakes { EveryByte }
 import ./model
 import ./tastes { Tastes }
 import ./yarn { Bag }
@@ -217,4 +218,28 @@ test "no keys or clicks show a hat that the bag can't make" (choices: List<u8>) 
     expect rows.size == form.tastes.hat_rows and model.is_tasteful(rows, form.bag, form.tastes)
     expect rows.all(color => rows.count(row => row == color) <= form.bag.rows_of(color))
   }
+}
+
+fn Player.shown_number(self) -> Int? { (try @app.hat_to_print()).first.to_int() }
+
+test "a surprise is any hat from here, whichever stripe is highlighted" with Random = EveryByte {} {
+  // With stripes of 1 or more, 2 rows of white and 6 of cream make 28 hats, and Nos. 8 to 13 begin
+  // with one row of cream.
+  var player = after("e2{down}6\t{left.repeat(20)}{down}{left}\r")
+  (keys, first, count) = each(("", 1, 28), ("{right}\r", 8, 6))
+  player.press(keys + each("", down))
+
+  var picks = Map<Int, Int>()
+  for _ in 0..2 * count {
+    player.press("s")
+    picks.increment(player.shown_number() else panic("no hat is shown"))
+  }
+
+  expect picks == Map.of(List.filled_by(count, at => first + at), number => (number, 2))
+}
+
+test "a surprise keeps the chosen stripes after a look at another hat" {
+  var player = in_small_catalog()
+  player.press("{down}\rg4\r{right}s")
+  expect player.shown_number() == 2
 }
