@@ -77,3 +77,43 @@ test "hats from a bag of many colors keep the rules" (
   expect rows.size == 20 and model.is_tasteful(rows, bag, tastes)
   expect Color.all.all(color => rows.count(row => row == color) <= bag.rows_of(color))
 }
+
+fn written(front: Page, number: Int) -> Text {
+  stripes = numbered(front, number) else panic("that number is in the catalog")
+  stripes.map(((color, rows)) => "{color.name} {rows}").join(", ")
+}
+
+// People write these numbers down, so mend the code and not these hats. They were worked out by
+// another program, and name their colors so that they don't follow a change to the card.
+test "a number that was written down still names its hat" {
+  example = Bag.of([(:cream, 16), (:yellow, 6), (:pink, 10), (:sky, 12), (:teal, 8)])
+  expect written(
+    front_page(example, Tastes { hat_rows: 28, thinnest: 2, thickest: 8 }),
+    31_415_926_535,
+  ) == "pink 3, teal 2, yellow 2, cream 4, pink 2, teal 2, sky 5, cream 2, pink 2, cream 2, pink 2"
+
+  woodland = Bag.of([(:white, 20), (:green, 6), (:brown, 9), (:black, 4)])
+  fussy = Tastes {
+    hat_rows: 24,
+    thinnest: 2,
+    thickest: 6,
+    wants_even_stripes: true,
+    wants_every_color: true,
+  }
+
+  expect written(front_page(woodland, fussy), 10_000)
+    == "white 2, green 2, white 2, brown 2, white 2, green 2, white 2, green 2, black 2, white 2, "
+      + "black 2, white 2"
+}
+
+test "the whole card of colors keeps its order" {
+  // Each of these hats has one stripe of every color, so the first has them in the card's order.
+  bag = Bag.of(Color.all.map(color => (color, yarn.BallRows(2))))
+  front = front_page(bag, Tastes { hat_rows: 32, thinnest: 2 })
+  expect written(front, 1).replace(" 2", "")
+    == "white, cream, yellow, orange, red, pink, plum, lilac, "
+      + "navy, sky, teal, mint, green, brown, gray, black"
+  expect written(front, 12_345_678_901_234).replace(" 2", "")
+    == "sky, plum, teal, navy, brown, orange, cream, lilac, "
+      + "white, mint, gray, red, pink, green, black, yellow"
+}
