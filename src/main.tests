@@ -32,6 +32,26 @@ test "a surprise's rows stay on the terminal after quitting" {
   expect printed().starts_with("Hat No. ") and printed().contains("Rows 1-2    ██ cream  2 rows")
 }
 
+test "what's printed has the yarn and tastes that were last on the form" {
+  run_as_written()
+  (down, left) = ("\x1b[B", "\x1b[D")
+
+  // Take a surprise from the example bag, and then go back and change both the yarn and the tastes.
+  Stdin.after(1s, "\rsye4{down}7\t{left.repeat(20)}{down.repeat(3)}{left}\rg2\rq")
+  expect main() == 0
+  expect printed() == """
+    Hat No. 2
+
+    Knit from the brim up:
+      Rows 1-2    ██ white  2 rows
+      Rows 3-6    ██ cream  4 rows
+      Rows 7-8    ██ white  2 rows
+
+    Rows used: white 4 of 4, cream 4 of 7
+    Tastes: 8 rows, in stripes of 2 to 8, even stripes only
+    """
+}
+
 test "a hat that was put away isn't printed" {
   run_as_written()
   Stdin.after(1s, "\rs\x7fq")

@@ -1,11 +1,14 @@
 import big { Integer }
-import ./yarn { Bag }
+import ./model { SmallWorld }
+import ./yarn { Bag, BallRows, Color }
+
+fn printed(page: Page) -> List<Text> { lines(page).map(line => tui.format_runs(line, :plain)) }
 
 test "a pattern has the hat's number, its rows, and what the number depends on" {
   tastes = Tastes { hat_rows: 8, thickest: 7, wants_every_color: true }
   front = catalog.front_page(Bag.of([(:red, 1), (:sky, 30)]), tastes)
   page = front.find(Integer.from_int(4)) else panic("the red row can be any of 8")
-  expect lines(page).map(line => tui.format_runs(line, :plain)).join("\n") == """
+  expect printed(page).join("\n") == """
     Hat No. 4
 
     Knit from the brim up:
@@ -16,4 +19,78 @@ test "a pattern has the hat's number, its rows, and what the number depends on" 
     Rows used: red 1 of 1, sky 7 of 30
     Tastes: 8 rows, in stripes of 1 to 7, using every color
     """
+}
+
+// What someone who finds a pattern in a drawer can tell from it.
+data Reading { number: Int, rows: List<Color>, bag: Bag, tastes: Tastes }
+
+fn number_in(word: Str) -> Int {
+  word.replace(",", "").to_int() else panic("{word} isn't a number")
+}
+
+fn color_in(word: Str) -> Color { Color.from_name(word) else panic("{word} isn't a color") }
+
+fn read_back(paper: [Text]) -> Reading? {
+  var rows = List<Color>(), bag = Bag.empty()
+  for line in paper.filter(each_line => each_line.starts_with("  Row")) {
+    [_, span, _, color, count, _] = line.words().list() else return none
+    (first, last) = span.cut('-')
+    if number_in(first) != rows.size + 1 { return none }
+    rows.grow_by(number_in(count), color_in(color))
+    if number_in(last else first) != rows.size { return none }
+  }
+
+  for ball in (try paper[paper.size - 2].strip_prefix("Rows used: ")).split(',') {
+    [color, used, "of", held] = ball.words().list() else return none
+    if number_in(used) != rows.count(row => row == color_in(color)) { return none }
+    bag.set(color_in(color), BallRows(number_in(held)))
+  }
+
+  wanted = paper[paper.size - 1]
+  ["Tastes:", height, "rows,", "in", "stripes", "of", thinnest, "to", thickest, ..] =
+    wanted.words().list() else return none
+  Reading {
+    number: number_in(try paper[0].strip_prefix("Hat No. ")),
+    rows,
+    bag,
+    tastes: Tastes {
+      hat_rows: number_in(height),
+      thinnest: number_in(thinnest),
+      thickest: number_in(thickest),
+      wants_even_stripes: wanted.contains(", even stripes only"),
+      wants_every_color: wanted.contains(", using every color"),
+    },
+  }
+}
+
+fn expect_to_read_back(bag: Bag, tastes: Tastes, probe: Int) {
+  front = catalog.front_page(bag, tastes)
+  count = front.count.to_int() else panic("the test's catalogs are small")
+  if count == 0 { return }
+  number = probe % count + 1
+  page = front.find(Integer.from_int(number)) else panic("that number is in the catalog")
+  expect read_back(printed(page)) == Reading { number, rows: page.hat.rows(), bag, tastes }
+}
+
+test "a pattern reads back as its hat, its number, its yarn and its tastes" (
+  world: SmallWorld,
+  probe: u16,
+) {
+  expect_to_read_back(world.bag(), world.tastes(), probe)
+}
+
+test "a pattern gives every taste, and yarn that its hat doesn't use" {
+  tastes = Tastes {
+    hat_rows: 24,
+    thinnest: 2,
+    thickest: 11,
+    wants_even_stripes: each(false, true),
+    wants_every_color: each(false, true),
+  }
+
+  expect_to_read_back(
+    Bag.of([(:white, 999), (:green, 12), (:brown, 13), (:black, 2)]),
+    tastes,
+    each(0, 1234),
+  )
 }
