@@ -55,9 +55,7 @@ pub fn ask_for_number(edit browser: Browser, edit question: Question) -> Bool {
 
 fn choices(edit browser: Browser) {
   ui.with_size((columns, _) => ui.row(height: :fill, () => {
-    // Long counts get more digits on a wide screen.
-    longest_line = choice_margin + numerals.exact(browser.front().count).size
-    width = max(min_list_width, min(longest_line, columns * 2 / 5))
+    width = list_width(browser.front().value, columns)
     ui.panel(page_title(browser.page().value), width: :fixed(width), () => {
       page_summary(browser.page().value, width - border)
       ui.separator()
@@ -66,6 +64,13 @@ fn choices(edit browser: Browser) {
 
     previews(edit browser, columns - width)
   }))
+}
+
+// Long counts get more digits on a wide screen, and always have room for their names.
+fn list_width(front: Page, columns: Int) -> Int {
+  for_digits = choice_margin + numerals.exact(front.count).size
+  longest_name = front.choices.map(choice => numerals.in_words(choice.hats).size).max() else 0
+  max(max(min_list_width, choice_margin + longest_name), min(for_digits, columns * 2 / 5))
 }
 
 fn page_title(page: Page) -> Text {

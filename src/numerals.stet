@@ -66,3 +66,18 @@ test "numbers are written exactly, or by name" {
   expect in_words(Integer.from_int(999_999_999)) == "999.9 million"
   expect in_words(Integer.from_int(16).pow(40)) == "1.4 quindecillion"
 }
+
+test "each power of a thousand has its own name" {
+  names = List.filled_by(16, at => in_words(Integer.from_int(1000).pow(at + 1)).replace("1.0 ", ""))
+  expect names.join(" ")
+    == "thousand million billion trillion quadrillion quintillion sextillion septillion "
+      + "octillion nonillion decillion undecillion duodecillion tredecillion quattuordecillion "
+      + "quindecillion"
+}
+
+test "wrapping a number loses none of it" (bytes: [u8; 21], width: u8) {
+  text = hats(big.Nat.from_bytes(bytes).to_integer())
+  lines = wrap(text, width)
+  expect lines.join(" ").replace(", ", ",") == text
+  expect lines.all(line => line.size <= max(width, 4))
+}
