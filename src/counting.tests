@@ -1,3 +1,4 @@
+import random
 import ./model { SmallWorld }
 import ./yarn
 
@@ -62,4 +63,65 @@ test "the counts agree with a list of every hat" (world: SmallWorld, turns: List
     hat = hat.with_stripe(stripe)
     listed.retain(stripes => stripes[depth] == (stripe.color, stripe.rows))
   }
+}
+
+// Follows one path to the crown, and compares the count under every stripe that could come next.
+fn expect_counts_by_rows(bag: Bag, tastes: Tastes, turns: [u8]) {
+  var counter = model.RowCounter.new(bag, tastes), hat = Hat.new(bag, tastes)
+  expect count_hats(bag, tastes).to_i128() == counter.hats_from([])
+
+  while not hat.is_finished() {
+    below = hat.stripes.map(stripe => (stripe.color, Int(stripe.rows)))
+    var expected = List<(Color, Int, i128?)>()
+    for color in Color.all.filter(other => below.last()?.0 != other) {
+      for rows in 1..=tastes.hat_rows {
+        if not model.is_tasteful_width(rows, tastes) { continue }
+        hats = counter.hats_from(below + [(color, rows)])
+        if hats > 0 { expected.push((color, rows, hats)) }
+      }
+    }
+
+    tallies = tally_next_stripes(hat)
+    expect tallies.map(tally => (tally.stripe.color, Int(tally.stripe.rows), tally.hats.to_i128()))
+      == expected
+    if tallies.is_empty() { return }
+    hat = hat.with_stripe(tallies[turns[below.size % turns.size] % tallies.size].stripe)
+  }
+}
+
+test "each choice's count is right in taller hats, with any five colors" (
+  seed: u64,
+  turns: [u8; 8],
+) {
+  set_time_limit(120s)
+  var rng = random.new(seed), colors = copy Color.all[..], bag = Bag.empty()
+  rng.shuffle(edit colors)
+  for at, most in [14, 8, 4, 3, 2] { bag.set(colors[at], most - rng.below(3)) }
+  thinnest = 1 + rng.below(2)
+  tastes = Tastes {
+    hat_rows: 10 + rng.below(11),
+    thinnest,
+    thickest: thinnest + 1 + rng.below(8),
+    wants_even_stripes: rng.below(4) == 0,
+    wants_every_color: rng.below(2) == 0,
+  }
+
+  expect_counts_by_rows(bag, tastes, turns)
+}
+
+test "each choice's count is right in a hat of 40 rows, and with many colors" {
+  set_time_limit(120s)
+  (bag, tastes) = each(
+    (
+      Bag.of([(:white, 25), (:teal, 4), (:green, 15), (:black, 2)]),
+      Tastes { hat_rows: 40, thickest: 6 },
+    ),
+    (
+      Bag.of(
+        Color.all[7..].map(color => (color, yarn.BallRows(if color is :teal { 5 } else { 1 })))
+      ),
+      Tastes { hat_rows: 12, wants_every_color: true },
+    ),
+  )
+  expect_counts_by_rows(bag, tastes, [7, 200, 33, 4, 91])
 }

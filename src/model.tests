@@ -1,5 +1,5 @@
-// A slow catalog that lists every hat. It's written from the spec, and shares no rule with the
-// program.
+// Two slow catalogs. One lists every hat, and the other counts them a row at a time. They're
+// written from the spec, and share no rule with the program.
 import ./tastes { Tastes }
 import ./yarn { Bag, Color }
 
@@ -50,11 +50,7 @@ pub fn every_hat(bag: Bag, tastes: Tastes) -> List<List<Color>> {
 }
 
 pub fn is_tasteful(rows: [Color], bag: Bag, tastes: Tastes) -> Bool {
-  for (_, width) in stripes_of(rows) {
-    if width < tastes.thinnest or width > tastes.thickest { return false }
-    if tastes.wants_even_stripes and width % 2 == 1 { return false }
-  }
-
+  if not stripes_of(rows).all(((_, width)) => is_tasteful_width(width, tastes)) { return false }
   not tastes.wants_every_color or Color.all.all(color => bag.rows_of(color) == 0 or rows.has(color))
 }
 
@@ -70,4 +66,45 @@ pub fn stripes_of(rows: [Color]) -> List<(Color, Int)> {
   }
 
   stripes
+}
+
+// Counts the ways to finish a hat, a row at a time, and remembers what it has worked out.
+pub type RowCounter { bag: Bag, tastes: Tastes, known: Map<List<Int>, i128> = Map() }
+
+pub fn RowCounter.new(bag: Bag, tastes: Tastes) -> RowCounter { RowCounter { bag, tastes } }
+
+// How many hats begin with these stripes.
+pub fn RowCounter.hats_from(edit self, stripes: [(Color, Int)]) -> i128 {
+  rows = stripes.flat_map(((color, width)) => List.filled(width, color))
+  @count(rows, may_widen: false)
+}
+
+fn RowCounter.count(edit self, rows: [Color], may_widen: Bool) -> i128 {
+  to_go = @tastes.hat_rows - rows.size
+  left = Color.all.map(color => @bag.rows_of(color) - rows.count(row => row == color))
+  if to_go < 0 or left.any(amount => amount < 0) { return 0 }
+  if to_go == 0 {
+    return if is_tasteful(rows, @bag, @tastes) { 1 } else { 0 }
+  }
+
+  // What's below the top stripe only matters for the yarn that it took, as long as it's tasteful.
+  stripes = stripes_of(rows)
+  (top, width) = stripes.last().map(((color, wide)) => (Int(color), wide)) else (-1, 0)
+  state = left + [top, width, if may_widen { 1 } else { 0 }]
+  if @known.get(state) is some(hats) { return hats }
+
+  may_change = stripes.all(((_, wide)) => is_tasteful_width(wide, @tastes))
+  var hats: i128 = 0
+  for color in Color.all {
+    if left[Int(color)] > 0 and (if Int(color) == top { may_widen } else { may_change }) {
+      hats += @count(rows + [color], may_widen: true)
+    }
+  }
+
+  @known[state] = hats
+  hats
+}
+
+pub fn is_tasteful_width(width: Int, tastes: Tastes) -> Bool {
+  tastes.thinnest <= width <= tastes.thickest and not (tastes.wants_even_stripes and width % 2 == 1)
 }
