@@ -203,3 +203,72 @@ pub proof fn limits_after(
   claim describes(spent(limits, Int(stripe.color), stripe.rows), bag, tastes, stripes + [stripe])
   claim height(stripes + [stripe]) == height(stripes) + stripe.rows
 }
+
+pub spec fn is_hopeless(limit: Limit) -> Bool { limit.most < 0 or limit.most < limit.fewest }
+
+// Nothing keeps a limit that's already been passed, or that no number of rows is within.
+pub proof fn hopeless_limit(tastes: Tastes, limits: [Limit], rows: Int, cuts: Int, own: Int) {
+  require 0 <= own < limits.size and is_hopeless(limits[own])
+  claim fillings(tastes, limits, rows, cuts) == 0
+  decreases (max(rows, 0), max(cuts, 0), 2, 0)
+
+  if cuts > 0 { hopeless_limit(tastes, limits, rows, cuts - 1, own) }
+  hopeless_any(tastes, limits, rows, cuts, own, limits.size)
+}
+
+proof fn hopeless_any(
+  tastes: Tastes,
+  limits: [Limit],
+  rows: Int,
+  cuts: Int,
+  own: Int,
+  colors: Int,
+) {
+  require 0 <= own < limits.size and is_hopeless(limits[own])
+  claim starting_any(tastes, limits, rows, cuts, colors) == 0
+  decreases (max(rows, 0), max(cuts, 0), 1, max(colors, 0))
+
+  if colors > 0 {
+    hopeless_any(tastes, limits, rows, cuts, own, colors - 1)
+    hopeless_start(tastes, limits, rows, cuts, own, colors - 1, max_hat_rows)
+  }
+}
+
+pub proof fn hopeless_start(
+  tastes: Tastes,
+  limits: [Limit],
+  rows: Int,
+  cuts: Int,
+  own: Int,
+  at: Int,
+  width: Int,
+) {
+  require 0 <= own < limits.size and is_hopeless(limits[own])
+  claim starting(tastes, limits, rows, cuts, at, width) == 0
+  decreases (max(rows, 0), max(cuts, 0), 0, max(width, 0))
+
+  if width > 0 and rows > 0 {
+    hopeless_start(tastes, limits, rows, cuts, own, at, width - 1)
+    hopeless_limit(tastes, spent(limits, at, width), rows - width, cuts, own)
+    hopeless_start(tastes, spent(limits, at, width), rows - width, cuts, own, at, max_hat_rows)
+  }
+}
+
+pub proof fn no_yarn_no_stripe(
+  tastes: Tastes,
+  limits: [Limit],
+  rows: Int,
+  cuts: Int,
+  own: Int,
+  width: Int,
+) {
+  require 0 <= own < limits.size and limits[own].most <= 0
+  claim starting(tastes, limits, rows, cuts, own, width) == 0
+  decreases max(width, 0)
+
+  if width > 0 {
+    no_yarn_no_stripe(tastes, limits, rows, cuts, own, width - 1)
+    hopeless_limit(tastes, spent(limits, own, width), rows - width, cuts, own)
+    hopeless_start(tastes, spent(limits, own, width), rows - width, cuts, own, own, max_hat_rows)
+  }
+}
