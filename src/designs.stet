@@ -1,6 +1,6 @@
 // What the catalog counts, written as plainly as it can be. This is all for proofs, and it mustn't
 // call the rules that it checks.
-import ./hat { Stripe, height, rows_in }
+import ./hat { Hat, Stripe, height, rows_in }
 import ./tastes { Tastes, max_hat_rows }
 import ./yarn { Bag, Color }
 
@@ -63,6 +63,13 @@ pub spec fn hats_below(bag: Bag, tastes: Tastes, stripes: [Stripe], rank: Int) -
   if rank == 0 or height(stripes) >= tastes.hat_rows { return 0 }
   hats_below(bag, tastes, stripes, rank - 1)
     + hats_from(bag, tastes, stripes + [stripe_at(rank - 1)])
+}
+
+// How many knittable hats begin as this one does, and how many of those go on with a given stripe.
+pub spec fn hats_like(hat: Hat) -> Int { hats_from(hat.bag, hat.tastes, hat.stripes) }
+
+pub spec fn hats_under(hat: Hat, stripe: Stripe) -> Int {
+  hats_from(hat.bag, hat.tastes, hat.stripes + [stripe])
 }
 
 pub proof fn no_hat_is_distasteful(bag: Bag, tastes: Tastes, stripes: [Stripe], rank: Int) {

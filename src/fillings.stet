@@ -2,7 +2,7 @@
 import ./designs {
   fewest_rows, hats_below, hats_from, is_knittable, is_tasteful, ranks, stripe_at, suits,
 }
-import ./hat { Stripe, height, rows_in }
+import ./hat { Hat, Stripe, height, rows_in }
 import ./tastes { Tastes, max_hat_rows }
 import ./yarn { Bag, Color }
 
@@ -270,5 +270,187 @@ pub proof fn no_yarn_no_stripe(
     no_yarn_no_stripe(tastes, limits, rows, cuts, own, width - 1)
     hopeless_limit(tastes, spent(limits, own, width), rows - width, cuts, own)
     hopeless_start(tastes, spent(limits, own, width), rows - width, cuts, own, own, max_hat_rows)
+  }
+}
+
+pub proof fn always_hopeless(tastes: Tastes, limits: [Limit], own: Int) {
+  require 0 <= own < limits.size and is_hopeless(limits[own])
+  claim every rows: Int {
+    every cuts: Int { fillings(tastes, limits, rows, cuts) == 0 }
+  } by {
+    hopeless_limit(tastes, limits, rows, cuts, own)
+  }
+}
+
+// With no yarn at all, a line can only have its cuts.
+pub proof fn only_cuts(tastes: Tastes, limits: [Limit], rows: Int, cuts: Int) {
+  require cuts >= 0 and every limit in limits { limit.fewest == 0 and limit.most == 0 }
+  claim fillings(tastes, limits, rows, cuts) == if rows == 0 { 1 } else { 0 }
+  decreases cuts
+
+  if cuts > 0 { only_cuts(tastes, limits, rows, cuts - 1) }
+  prove every colors in 0..limits.size + 1 {
+    starting_any(tastes, limits, rows, cuts, colors) == 0
+  } by {
+    if colors > 0 {
+      no_yarn_no_stripe(tastes, limits, rows, cuts, colors - 1, max_hat_rows)
+    }
+  }
+}
+
+pub spec fn limited(limits: [Limit], own: Int, fewest: Int, most: Int) -> [Limit] {
+  require 0 <= own < limits.size
+
+  limits.with_item_at(own, Limit { fewest, most })
+}
+
+// A color has either the most rows that it may, or fewer. Counting goes through them that way.
+pub proof fn most_or_fewer(
+  tastes: Tastes,
+  limits: [Limit],
+  rows: Int,
+  cuts: Int,
+  own: Int,
+  range: Limit,
+) {
+  require 0 <= own < limits.size and range.fewest <= range.most
+
+  spec whole = limited(limits, own, range.fewest, range.most)
+  spec fewer = limited(limits, own, range.fewest, range.most - 1)
+  spec most = limited(limits, own, range.most, range.most)
+  claim fillings(tastes, whole, rows, cuts)
+    == fillings(tastes, fewer, rows, cuts) + fillings(tastes, most, rows, cuts)
+
+  decreases (max(rows, 0), max(cuts, 0), 2, 0)
+
+  if cuts > 0 { most_or_fewer(tastes, limits, rows, cuts - 1, own, range) }
+  most_or_fewer_any(tastes, limits, rows, cuts, own, range, limits.size)
+  prove may_stop(whole) == (may_stop(fewer) or may_stop(most))
+  prove not (may_stop(fewer) and may_stop(most))
+}
+
+proof fn most_or_fewer_any(
+  tastes: Tastes,
+  limits: [Limit],
+  rows: Int,
+  cuts: Int,
+  own: Int,
+  range: Limit,
+  colors: Int,
+) {
+  require 0 <= own < limits.size and range.fewest <= range.most and colors <= limits.size
+
+  spec whole = limited(limits, own, range.fewest, range.most)
+  spec fewer = limited(limits, own, range.fewest, range.most - 1)
+  spec most = limited(limits, own, range.most, range.most)
+  claim starting_any(tastes, whole, rows, cuts, colors)
+    == starting_any(tastes, fewer, rows, cuts, colors)
+      + starting_any(tastes, most, rows, cuts, colors)
+
+  decreases (max(rows, 0), max(cuts, 0), 1, max(colors, 0))
+
+  if colors > 0 {
+    most_or_fewer_any(tastes, limits, rows, cuts, own, range, colors - 1)
+    most_or_fewer_start(tastes, limits, rows, cuts, own, range, colors - 1, max_hat_rows)
+  }
+}
+
+pub proof fn most_or_fewer_start(
+  tastes: Tastes,
+  limits: [Limit],
+  rows: Int,
+  cuts: Int,
+  own: Int,
+  range: Limit,
+  at: Int,
+  width: Int,
+) {
+  require 0 <= own < limits.size and range.fewest <= range.most and 0 <= at < limits.size
+
+  spec whole = limited(limits, own, range.fewest, range.most)
+  spec fewer = limited(limits, own, range.fewest, range.most - 1)
+  spec most = limited(limits, own, range.most, range.most)
+  claim starting(tastes, whole, rows, cuts, at, width)
+    == starting(tastes, fewer, rows, cuts, at, width)
+      + starting(tastes, most, rows, cuts, at, width)
+
+  decreases (max(rows, 0), max(cuts, 0), 0, max(width, 0))
+
+  if width > 0 and rows > 0 {
+    most_or_fewer_start(tastes, limits, rows, cuts, own, range, at, width - 1)
+    rest = spent(limits, at, width)
+    left = if at == own {
+      Limit { fewest: range.fewest - width, most: range.most - width }
+    } else {
+      range
+    }
+
+    prove spent(whole, at, width) == limited(rest, own, left.fewest, left.most)
+    prove spent(fewer, at, width) == limited(rest, own, left.fewest, left.most - 1)
+    prove spent(most, at, width) == limited(rest, own, left.most, left.most)
+    most_or_fewer(tastes, rest, rows - width, cuts, own, left)
+    most_or_fewer_start(tastes, rest, rows - width, cuts, own, left, at, max_hat_rows)
+  }
+}
+
+// The limits on the rest of a hat.
+pub spec fn limit_for(hat: Hat, color: Color) -> Limit {
+  Limit {
+    fewest: max(fewest_rows(hat.bag, hat.tastes, color) - rows_in(hat.stripes, color), 0),
+    most: min(
+      hat.bag.rows_of(color) - rows_in(hat.stripes, color),
+      hat.tastes.hat_rows - height(hat.stripes),
+    ),
+  }
+}
+
+pub spec fn limits_for(hat: Hat) -> [Limit] {
+  claim result.size == Color.all.size
+    and every at in 0..Color.all.size { result[at] == limit_for(hat, Color.all[at]) }
+  claim describes(result, hat.bag, hat.tastes, hat.stripes)
+
+  Color.all.map(color => limit_for(hat, color))
+}
+
+pub proof fn hats_under_follow(hat: Hat, stripe: Stripe) {
+  spec own = Int(stripe.color)
+  spec to_go = hat.tastes.hat_rows - height(hat.stripes)
+  claim designs.hats_under(hat, stripe)
+    == if suits(hat.tastes, stripe.rows) and hat.stripes.last()?.color != stripe.color {
+      following(hat.tastes, spent(limits_for(hat), own, stripe.rows), to_go - stripe.rows, 0, own)
+    } else {
+      0
+    }
+
+  designs.taste_of_one_more(hat.tastes, hat.stripes, stripe)
+  limits_after(limits_for(hat), hat.bag, hat.tastes, hat.stripes, stripe)
+  if is_tasteful(hat.tastes, hat.stripes + [stripe]) {
+    hats_are_fillings(
+      spent(limits_for(hat), own, stripe.rows),
+      hat.bag,
+      hat.tastes,
+      hat.stripes + [stripe],
+    )
+  } else {
+    designs.no_hat_is_distasteful(hat.bag, hat.tastes, hat.stripes + [stripe], ranks)
+  }
+}
+
+// `Hat.can_take` never turns away a stripe that a knittable hat goes on with.
+pub proof fn refusal_loses_no_hat(hat: Hat, stripe: Stripe) {
+  claim hat.can_take(stripe) or designs.hats_under(hat, stripe) == 0
+
+  own = Int(stripe.color)
+  to_go = hat.tastes.hat_rows - height(hat.stripes)
+  rest = spent(limits_for(hat), own, stripe.rows)
+  hats_under_follow(hat, stripe)
+  if stripe.rows > limit_for(hat, stripe.color).most {
+    hopeless_limit(hat.tastes, rest, to_go - stripe.rows, 0, own)
+    hopeless_start(hat.tastes, rest, to_go - stripe.rows, 0, own, own, max_hat_rows)
+  } else if stripe.rows == to_go {
+    no_rows_no_stripe(hat.tastes, rest, 0, 0, rest.size)
+    prove every color in Color.all {
+      color == stripe.color or not hat.still_needs(color) or rest[Int(color)].fewest > 0
+    }
   }
 }

@@ -66,6 +66,23 @@ pub proof fn too_many_blocks(tastes: Tastes, rows: Int, blocks: Int, width: Int)
   }
 }
 
+pub proof fn no_more_blocks(tastes: Tastes, rows: Int) {
+  require rows >= 0
+  claim every blocks: Int {
+    blocks <= rows / tastes.thinnest or splits(tastes, rows, blocks) == 0
+  } by {
+    if blocks > rows / tastes.thinnest { too_many_blocks(tastes, rows, blocks, max_hat_rows) }
+  }
+}
+
+pub proof fn no_wider_stripe(tastes: Tastes, rows: Int, blocks: Int, width: Int) {
+  require 0 <= rows <= width
+  claim splits_up_to(tastes, rows, blocks, width) == splits_up_to(tastes, rows, blocks, rows)
+  decreases width
+
+  if width > rows { no_wider_stripe(tastes, rows, blocks, width - 1) }
+}
+
 // A line with some cuts, exactly `own_rows` of a new color, and `other_rows` of the other colors.
 pub spec data Weave {
   tastes: Tastes,
@@ -88,7 +105,11 @@ pub spec fn Weave.total(self, end: Int) -> Int {
   decreases max(end, 0)
 
   if end <= 0 { return 0 }
-  @total(end - 1) + @placings(end - 1) * fillings(@tastes, @others, @other_rows, @cuts + end - 1)
+  @total(end - 1) + @term(end - 1)
+}
+
+pub spec fn Weave.term(self, blocks: Int) -> Int {
+  @placings(blocks) * fillings(@tastes, @others, @other_rows, @cuts + blocks)
 }
 
 // The parts of that sum in which the line starts with one other color, with any of them, or with
@@ -336,4 +357,55 @@ proof fn others_lack_it(weave: Weave, own: Int, end: Int) {
       max_hat_rows,
     )
   }
+}
+
+// With no cuts, the fillings that don't start with the new color have their first gap filled.
+pub spec fn Weave.first_gap_filled(self, end: Int) -> Int {
+  opaque
+
+  decreases max(end, 0)
+
+  if end <= 0 { return 0 }
+  @first_gap_filled(end - 1) + splits(@tastes, @own_rows, end - 1) * (
+    fillings(@tastes, @others, @other_rows, end - 1)
+      - fillings(@tastes, @others, @other_rows, end - 2)
+  )
+}
+
+pub proof fn one_way_alone(size: Int) {
+  require size >= 0
+  claim shuffles(0, size) == 1 and shuffles(size, 0) == 1
+}
+
+proof fn gap_is_filled_or_not(weave: Weave, end: Int) {
+  require weave.cuts == 0 and end > 0
+  claim weave.first_gap_filled(end) == weave.total(end) - weave.own_first(end - 1, max_hat_rows)
+  decreases end
+
+  one_way_alone(end - 1)
+  if end > 1 {
+    gap_is_filled_or_not(weave, end - 1)
+    one_way_alone(end - 2)
+  }
+}
+
+pub proof fn follows_own_color(weave: Weave, own: Int, end: Int) {
+  require weave.is_for(own, end) and weave.cuts == 0
+  claim fillings.following(weave.tastes, weave.limits(own), weave.rows(), 0, own)
+    == weave.first_gap_filled(end)
+
+  adds_a_color(weave, own, end)
+  own_color_first(weave, own, end, max_hat_rows)
+  gap_is_filled_or_not(weave, end)
+  too_many_blocks(weave.tastes, weave.own_rows, end, max_hat_rows)
+}
+
+// This is how counting works out Pascal's triangle.
+pub proof fn next_shuffles(a: Int, b: Int) {
+  require a >= 0 and b > 0
+  claim shuffles(a, b) * b == shuffles(a, b - 1) * (a + b)
+  decreases a + b
+
+  if a > 0 { next_shuffles(a - 1, b) }
+  if b > 1 { next_shuffles(a, b - 1) }
 }
