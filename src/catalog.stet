@@ -2,8 +2,9 @@
 // and so on, so the hats that begin the same way have consecutive numbers.
 import big { Integer }
 import ./counting { Tally }
-import ./hat { Hat }
-import ./numbering { end_number, first_number, is_numbered, offered, total }
+import ./designs { hats_like, is_knittable }
+import ./hat { Hat, Stripe }
+import ./numbering { are_choices, first_number, total }
 import ./tastes { Tastes }
 import ./yarn { Bag }
 
@@ -14,15 +15,20 @@ pub type Page {
   pub readonly count: Integer,
   pub readonly choices: List<Tally>,
 }
+  // The count is the number of knittable hats that begin this way.
+  claim @count.value() == hats_like(@hat)
   // The counts under the next choices add up exactly to the current count.
   claim if not @hat.is_finished() { total(@choices) == @count.value() }
-  // A finished hat has just one number.
-  claim if @hat.is_finished() { @count.value() == 1 }
+  // A finished hat is one that could be knitted, and has just one number.
+  claim if @hat.is_finished() {
+    is_knittable(@hat.bag, @hat.tastes, @hat.stripes) and @count.value() == 1
+  }
   // Every choice keeps the rules, and has some hats under it.
   claim every choice in @choices { @hat.can_take(choice.stripe) and choice.hats.value() > 0 }
-  // The choices and the numbers depend on nothing but the yarn, the tastes and the stripes.
-  claim @choices == offered(@hat) and is_numbered(@hat)
-  claim @first.value() == first_number(@hat) and @first.value() + @count.value() == end_number(@hat)
+  // No choice is left out, they're in order, and each has the right count.
+  claim are_choices(@choices, @hat)
+  // The numbers depend on nothing but the yarn, the tastes and the stripes.
+  claim @first.value() == first_number(@hat.bag, @hat.tastes, @hat.stripes)
 
 // With the same yarn and tastes, two finished hats have the same number just when they're the same
 // hat, however each was reached.
@@ -31,7 +37,27 @@ pub proof fn each_number_names_one_hat(a: Page, b: Page) {
   require a.hat.is_finished() and b.hat.is_finished()
   claim (a.first.value() == b.first.value()) == (a.hat.stripes == b.hat.stripes)
 
-  if a.hat.stripes != b.hat.stripes { numbering.branches_share_no_number(a.hat, b.hat) }
+  if a.hat.stripes != b.hat.stripes {
+    numbering.hats_share_no_number(a.hat.bag, a.hat.tastes, a.hat.stripes, b.hat.stripes)
+  }
+}
+
+// Any hat that could be knitted has a number on the front page, and looking that up finds it.
+pub proof fn no_hat_is_left_out(front: Page, stripes: [Stripe], number: Integer) {
+  spec (bag, tastes) = (front.hat.bag, front.hat.tastes)
+
+  require front.hat.stripes.is_empty() and is_knittable(bag, tastes, stripes)
+  require number.value() == first_number(bag, tastes, stripes)
+
+  claim front.covers(number.value())
+  claim if front.find(number) returns answer {
+    answer is some(found) and found.hat.stripes == stripes
+  }
+
+  numbering.within_the_catalog(bag, tastes, stripes)
+  if front.find(number) is some(found) and found.hat.stripes != stripes {
+    numbering.hats_share_no_number(bag, tastes, found.hat.stripes, stripes)
+  }
 }
 
 pub spec fn Page.covers(self, number: Int) -> Bool {
@@ -46,14 +72,13 @@ pub fn front_page(bag: Bag, tastes: Tastes) -> Page {
   Page.new(Hat.new(bag, tastes), Integer.from_int(1), counting.count_hats(bag, tastes))
 }
 
-// The choices are counted afresh, and not by dividing up `count`, so each checks the other.
 fn Page.new(take hat: Hat, take first: Integer, take count: Integer) -> Page {
-  proved require is_numbered(hat) and first.value() == first_number(hat)
-  proved require hat.stripes.is_empty() or first.value() + count.value() == end_number(hat)
+  proved require first.value() == first_number(hat.bag, hat.tastes, hat.stripes)
+  proved require count.value() == hats_like(hat)
 
   choices = counting.tally_next_stripes(hat)
-  recount = if hat.is_finished() { Integer.from_int(1) } else { add_up(choices) }
-  if recount.compare(count) != 0 { panic("the choices don't add up to the page's count") }
+  proof if not hat.is_finished() { numbering.choices_add_up(choices, hat, choices.size) }
+  prove if hat.is_finished() { is_knittable(hat.bag, hat.tastes, hat.stripes) }
   Page { hat, first, count, choices }
 }
 
@@ -96,8 +121,7 @@ pub fn Page.open(self, at: Size) -> Page {
   claim result.first.value() == @first.value() + total(@choices[..at])
 
   hat = @hat_with(at)
-  prove hat.unpicked() == @hat
-  proof numbering.sums_around(@choices, at)
+  proof numbering.choices_add_up(@choices, @hat, at)
   Page.new(hat, @first_under(at), @choices[at].hats)
 }
 

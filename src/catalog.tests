@@ -52,7 +52,7 @@ test "browsing meets every hat once, under the number that finds it" (
 
 type Leftover = Int where 0 <= it <= 24
 
-// These are too many to list, but each page that's opened checks its own sum.
+// These are too many to list.
 test "hats from a bag of many colors keep the rules" (
   balls: [Leftover; 7],
   allows_single_rows: Bool,
@@ -73,6 +73,12 @@ test "hats from a bag of many colors keep the rules" (
   front = front_page(bag, tastes)
   split = Integer.from_i128(probe).div_rem_floor(front.count) else return
   found = front.find(split.remainder.add_int(1)) else panic("that number is in the catalog")
+  var page = front
+  while not page.hat.is_finished() {
+    expect add_up(page.choices) == page.count
+    page = page.toward(found.first)
+  }
+
   rows = found.hat.stripes.flat_map(stripe => List.filled(stripe.rows, stripe.color))
   expect rows.size == 20 and model.is_tasteful(rows, bag, tastes)
   expect Color.all.all(color => rows.count(row => row == color) <= bag.rows_of(color))

@@ -37,11 +37,6 @@ pub spec fn rows_in(stripes: [Stripe], color: Color) -> Int {
   stripes.sum(stripe => if stripe.color == color { stripe.rows } else { 0 })
 }
 
-// The hat as it was before its last stripe.
-pub spec fn Hat.unpicked(self) -> Hat {
-  if @stripes.size == 0 { self } else { Hat { ..self, stripes: @stripes[..@stripes.size - 1] } }
-}
-
 // Returns a hat that has no stripes yet.
 pub fn Hat.new(bag: Bag, tastes: Tastes) -> Hat { Hat { bag, tastes, stripes: [] } }
 
