@@ -5,7 +5,7 @@ import ./counting { Tally }
 import ./designs { hats_like, is_knittable }
 import ./hat { Hat, Stripe }
 import ./numbering { are_choices, first_number, total }
-import ./tastes { Tastes }
+import ./tastes { Tastes, max_hat_rows }
 import ./yarn { Bag }
 
 // All the hats that begin as `hat` does. There are `count` of them, numbered from `first`.
@@ -68,6 +68,8 @@ pub spec fn Page.covers(self, number: Int) -> Bool {
 pub fn front_page(bag: Bag, tastes: Tastes) -> Page {
   claim result.hat.bag == bag and result.hat.tastes == tastes and result.hat.stripes.is_empty()
   claim result.first.value() == 1
+  claim never panics except ["deep recursion"]
+  claim terminates
 
   Page.new(Hat.new(bag, tastes), Integer.from_int(1), counting.count_hats(bag, tastes))
 }
@@ -119,6 +121,8 @@ pub fn Page.open(self, at: Size) -> Page {
   claim result.hat.bag == @hat.bag and result.hat.tastes == @hat.tastes
   claim result.count.value() == @choices[at].hats.value()
   claim result.first.value() == @first.value() + total(@choices[..at])
+  claim never panics except ["deep recursion"]
+  claim terminates
 
   hat = @hat_with(at)
   proof numbering.choices_add_up(@choices, @hat, at)
@@ -146,6 +150,8 @@ pub fn Page.toward(self, number: Integer) -> Page {
 
 // Returns the page of the one hat that has this number, or none if that isn't among this page's.
 pub fn Page.find(self, number: Integer) -> Page? {
+  claim never panics except ["deep recursion"]
+  claim terminates
   claim (result is not none) == @covers(number.value())
   claim if result is some(found) {
     found.hat.is_finished()
@@ -157,6 +163,12 @@ pub fn Page.find(self, number: Integer) -> Page? {
 
   if not @has(number) { return none }
   var page = self
-  while not page.hat.is_finished() { page = page.toward(number) }
+  while not page.hat.is_finished() {
+    invariant page.covers(number.value())
+    decreases max_hat_rows - page.hat.stripes.size
+
+    page = page.toward(number)
+  }
+
   page
 }

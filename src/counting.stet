@@ -12,7 +12,7 @@
 import big { Integer }
 import ./designs { hats_from, hats_under }
 import ./fillings { Limit, fillings, following, limit_for, limited, limits_for }
-import ./hat { Hat, Stripe }
+import ./hat { Hat, Stripe, height }
 import ./tastes { Tastes, max_hat_rows }
 import ./weaving { Weave, exactly, shuffles, splits, splits_up_to }
 import ./yarn { Bag, Color }
@@ -99,7 +99,7 @@ fn balls_left(hat: Hat) -> List<Ball> {
 // `others` has every color but those in `balls`. Each color needs the fillings of all the rest, and
 // halving the list lets them share most of that work.
 fn tally_balls(hat: Hat, balls: [Ball], others: Fillings, blocks: Blocks) -> List<Tally> {
-  proved require is_by_color(balls) and others.tastes == hat.tastes and blocks.tastes == hat.tastes
+  proved require is_by_color(balls) and others.is_for(hat) and others.matches(blocks)
   proved require every ball in balls {
     ball.limit() == limit_for(hat, ball.color) and others.limits[Int(ball.color)] == exactly(0)
   }
@@ -123,14 +123,28 @@ fn tally_balls(hat: Hat, balls: [Ball], others: Fillings, blocks: Blocks) -> Lis
     + tally_balls(hat, back, others.with_balls(front, blocks), blocks)
 }
 
+// Whether the table is made for the rest of this hat.
+spec fn Fillings.is_for(self, hat: Hat) -> Bool {
+  @tastes == hat.tastes and @ways.size == hat.tastes.hat_rows - height(hat.stripes) + 1
+}
+
+spec fn Fillings.matches(self, blocks: Blocks) -> Bool {
+  blocks.tastes == @tastes and blocks.ways.size == @ways.size
+}
+
+// Whether this color isn't in the table yet, and has no more rows than the table does.
+spec fn Fillings.can_add(self, ball: Ball) -> Bool {
+  @limits[Int(ball.color)] == exactly(0) and ball.fewest >= 0 and ball.most < @ways.size
+}
+
 // Whether these are the fillings of all the hat's colors but one.
 spec fn Fillings.lacks_only(self, color: Color, hat: Hat) -> Bool {
-  @tastes == hat.tastes and @limits == limited(limits_for(hat), Int(color), 0, 0)
+  @is_for(hat) and @limits == limited(limits_for(hat), Int(color), 0, 0)
 }
 
 fn tally_ball(hat: Hat, ball: Ball, others: Fillings, blocks: Blocks) -> List<Tally> {
   proved require ball.limit() == limit_for(hat, ball.color)
-  proved require others.lacks_only(ball.color, hat) and blocks.tastes == hat.tastes
+  proved require others.lacks_only(ball.color, hat) and others.matches(blocks)
   claim are_right(result, hat) and is_in_order(result)
   claim every tally in result { tally.stripe.color == ball.color }
   claim every stripe: Stripe {
@@ -164,7 +178,7 @@ fn tally_ball(hat: Hat, ball: Ball, others: Fillings, blocks: Blocks) -> List<Ta
 // Counts the hats that go on with this stripe, by how many more rows its color has later.
 fn count_under(hat: Hat, stripe: Stripe, ball: Ball, others: Fillings, blocks: Blocks) -> Integer {
   proved require hat.can_take(stripe) and ball.limit() == limit_for(hat, stripe.color)
-  proved require others.lacks_only(stripe.color, hat) and blocks.tastes == hat.tastes
+  proved require others.lacks_only(stripe.color, hat) and others.matches(blocks)
   claim result.value() == hats_under(hat, stripe)
 
   to_go = hat.rows_to_go() - stripe.rows
@@ -192,6 +206,8 @@ fn count_under(hat: Hat, stripe: Stripe, ball: Ball, others: Fillings, blocks: B
     spec weave = others.weave(later_rows, to_go, 0)
     for count, ways in blocks.ways[later_rows] {
       invariant hats.value() == fewer + weave.first_gap_filled(count)
+
+      proof weaving.stripes_add_up(hat.tastes, later_rows, stripe.rows)
 
       // Another color has to come straight after this stripe.
       hats = hats.add(ways.mul(others.with_first_gap_filled(to_go - later_rows, count)))
@@ -231,8 +247,8 @@ spec fn are_splits(row: [Integer], tastes: Tastes, rows: Int) -> Bool {
 }
 
 fn Blocks.new(tastes: Tastes, max_rows: Int) -> Blocks {
-  proved require max_rows <= max_hat_rows
-  claim result.tastes == tastes
+  proved require 0 <= max_rows <= max_hat_rows
+  claim result.tastes == tastes and result.ways.size == max_rows + 1
 
   var ways: List<List<Integer>> = [[Integer.from_int(1)]]
   for rows in 1..=max_rows {
@@ -292,7 +308,8 @@ type Fillings {
   tastes: ProofOnly<Tastes>,
   limits: ProofOnly<List<Limit>>,
 }
-  claim @limits.size == Color.all.size and has_room_for_cuts(@ways, @tastes)
+  claim @limits.size == Color.all.size and @ways.size <= max_hat_rows + 1
+  claim has_room_for_cuts(@ways, @tastes)
   claim are_fillings(@ways, @tastes, @limits)
 
 spec fn has_room_for_cuts(ways: [List<Integer>], tastes: Tastes) -> Bool {
@@ -313,7 +330,7 @@ spec fn no_colors() -> [Limit] { range_list(0, Color.all.size).map(_ => exactly(
 
 // With no colors, there's one way to fill no rows, and no way to fill more.
 fn Fillings.new(hat: Hat) -> Fillings {
-  claim result.tastes == hat.tastes and result.limits == no_colors()
+  claim result.is_for(hat) and result.limits == no_colors()
 
   ways = List.filled_by(hat.rows_to_go() + 1, rows => {
     max_cuts = (hat.rows_to_go() - rows) / hat.tastes.thinnest
@@ -332,15 +349,15 @@ fn Fillings.new(hat: Hat) -> Fillings {
 }
 
 fn Fillings.with_balls(self, balls: [Ball], blocks: Blocks) -> Fillings {
-  proved require blocks.tastes == @tastes and is_by_color(balls)
-  proved require every ball in balls { @limits[Int(ball.color)] == exactly(0) and ball.fewest >= 0 }
-  claim result.tastes == @tastes
+  proved require @matches(blocks) and is_by_color(balls)
+  proved require every ball in balls { @can_add(ball) }
+  claim result.matches(blocks)
   claim every ball in balls { result.limits[Int(ball.color)] == ball.limit() }
   claim every at in 0..Color.all.size { has_color(balls, at) or result.limits[at] == @limits[at] }
 
   var filled = self
   for done, ball in balls {
-    invariant filled.tastes == @tastes
+    invariant filled.matches(blocks)
     invariant every i in 0..done { filled.limits[Int(balls[i].color)] == balls[i].limit() }
     invariant every at in 0..Color.all.size {
       (any i in 0..done { Int(balls[i].color) == at }) or filled.limits[at] == @limits[at]
@@ -359,8 +376,8 @@ spec fn Fillings.weave(self, own_rows: Int, rows: Int, cuts: Int) -> Weave {
 // The new color's blocks go among the cuts in any order, and are then cuts themselves.
 fn Fillings.with_ball(self, ball: Ball, blocks: Blocks) -> Fillings {
   spec own = Int(ball.color)
-  proved require blocks.tastes == @tastes and @limits[own] == exactly(0) and ball.fewest >= 0
-  claim result.tastes == @tastes and result.limits == limited(@limits, own, ball.fewest, ball.most)
+  proved require @matches(blocks) and @can_add(ball)
+  claim result.matches(blocks) and result.limits == limited(@limits, own, ball.fewest, ball.most)
 
   var ways = @ways.map(row => List.filled(row.size, Integer.from_int(0)))
   proof fillings.always_hopeless(
@@ -419,7 +436,8 @@ fn Fillings.add_placings(
   signed_ways: Integer,
 ) {
   proved require ways.size == @ways.size and has_room_for_cuts(ways, @tastes)
-  proved require count >= 0 and signed_ways.value() == splits(@tastes, own_rows, count)
+  proved require 0 <= own_rows < ways.size and 0 <= count <= own_rows / @tastes.thinnest
+  proved require signed_ways.value() == splits(@tastes, own_rows, count)
   claim ways.size == @ways.size and has_room_for_cuts(ways, @tastes)
   claim every r in 0..ways.size {
     every c in 0..ways[r].size {
@@ -437,6 +455,7 @@ fn Fillings.add_placings(
       }
     }
 
+    proof weaving.stripes_add_up(@tastes, ways.size - 1 - own_rows, own_rows)
     placings = signed_ways.mul_int(interleavings(cuts, count))
     for rows in own_rows..ways.size {
       invariant ways.size == @ways.size and has_room_for_cuts(ways, @tastes)
@@ -457,6 +476,7 @@ fn Fillings.add_placings(
         break
       }
 
+      proof weaving.stripes_add_up(@tastes, ways.size - 1 - rows, own_rows)
       rest = @ways[rows - own_rows][cuts + count]
       prove placings.value() * rest.value() == @weave(own_rows, rows, cuts).term(count)
       if not rest.is_zero() { ways[rows][cuts] = ways[rows][cuts].add(placings.mul(rest)) }
@@ -469,6 +489,7 @@ fn Fillings.add_placings(
 // Leaves out the fillings in which the gap before the first cut is empty. There are as many of
 // those as there are fillings with one cut fewer.
 fn Fillings.with_first_gap_filled(self, rows: Int, cuts: Int) -> Integer {
+  proved require 0 <= rows < @ways.size and 0 <= cuts < @ways[rows].size
   claim result.value()
     == fillings(@tastes, @limits, rows, cuts) - fillings(@tastes, @limits, rows, cuts - 1)
 
@@ -477,7 +498,7 @@ fn Fillings.with_first_gap_filled(self, rows: Int, cuts: Int) -> Integer {
 
 // The number of ways to shuffle two lists of these sizes together, keeping each in its own order.
 fn interleavings(a: Int, b: Int) -> Int {
-  proved require a >= 0 and b >= 0
+  proved require a >= 0 and b >= 0 and a + b <= max_hat_rows
   claim result == shuffles(a, b)
 
   var ways = 1
@@ -486,6 +507,8 @@ fn interleavings(a: Int, b: Int) -> Int {
     invariant ways == shuffles(a, i - 1)
 
     proof weaving.next_shuffles(a, i)
+    proof weaving.few_shuffles(a, i - 1)
+    prove 0 <= ways <= 1 << max_hat_rows
     ways = ways * (a + i) / i
   }
 

@@ -409,3 +409,21 @@ pub proof fn next_shuffles(a: Int, b: Int) {
   if a > 0 { next_shuffles(a - 1, b) }
   if b > 1 { next_shuffles(a, b - 1) }
 }
+
+// The triangle's numbers fit in an Int, since each row at most doubles them.
+pub proof fn few_shuffles(a: Int, b: Int) {
+  require a + b >= 0
+  claim 0 <= shuffles(a, b) <= 1 << (a + b)
+  decreases a + b
+
+  if a + b > 0 {
+    few_shuffles(a - 1, b)
+    few_shuffles(a, b - 1)
+  }
+}
+
+// Two lots of rows have room for no more stripes apart than together.
+pub proof fn stripes_add_up(tastes: Tastes, a: Int, b: Int) {
+  require a >= 0 and b >= 0
+  claim a / tastes.thinnest + b / tastes.thinnest <= (a + b) / tastes.thinnest <= a + b
+}
