@@ -3,27 +3,49 @@ import ./browser { Browser }
 import ./catalog { Page }
 import ./setup { Setup }
 
-// `browser` is none while the form is on the screen, so a catalog never outlives its yarn and
-// tastes.
-pub data App { setup: Setup, browser: Browser? = none, question: Question? = none }
+// A browser holds the form while it's open, so the yarn and tastes can't change under a catalog.
+pub type Stage = entering(Setup) | browsing(Browser)
+
+pub data App { stage: Stage, question: Question? = none }
 
 // What's in the dialog that asks for a hat's number.
 pub data Question { typed: Text = "", was_refused: Bool = false }
 
-pub fn App.new() -> App { App { setup: Setup.example() } }
+pub fn App.new() -> App { App { stage: :entering(Setup.example()) } }
 
-pub fn App.open_catalog(edit self) {
-  @setup.stop_typing()
-  if @setup.count.is_zero() { return }
-  @browser = Browser.new(catalog.front_page(@setup.bag, @setup.tastes))
+pub fn App.setup(self) -> read Setup {
+  match @stage {
+    :entering(form) => form
+    :browsing(browser) => browser.setup
+  }
 }
 
-pub fn App.close_catalog(edit self) { @browser = none }
+pub fn App.open_catalog(edit self) {
+  claim @setup().is_like((old self).setup())
+
+  // Yarn and tastes that make any hat at all open a catalog.
+  claim (@stage is :browsing(_)) == (@setup().count.value() > 0)
+
+  var form = copy @setup()
+  form.stop_typing()
+  @stage = if form.count.is_zero() { :entering(form) } else { :browsing(Browser.new(form)) }
+}
+
+pub fn App.close_catalog(edit self) {
+  claim @setup().is_like((old self).setup())
+
+  @stage = :entering(copy @setup())
+}
 
 pub fn App.go_back(edit self) {
-  edit current = @browser else return
-  if not current.go_back() { @close_catalog() }
+  claim @setup().is_like((old self).setup())
+
+  if edit @stage is :browsing(browser) and not browser.go_back() { @close_catalog() }
 }
 
 // The finished hat that's on the screen. Its pattern is printed after the knitter quits.
-pub fn App.hat_to_print(self) -> Frozen<Page>? { @browser?.shown }
+pub fn App.hat_to_print(self) -> Frozen<Page>? {
+  claim if result is some(page) { page.hat.is_finished() and @setup().makes(page.hat) }
+
+  if @stage is :browsing(browser) { browser.shown } else { none }
+}

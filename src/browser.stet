@@ -1,6 +1,7 @@
 // Where the knitter is in the catalog.
 import big { Integer }
 import ./catalog { Page }
+import ./setup { Setup }
 import ./shelf { Sample }
 import ./surprise
 
@@ -9,16 +10,31 @@ import ./surprise
 data Bookmark { page: Frozen<Page>, selected: Size = 0, samples: List<Sample> = [] }
 
 pub type Browser {
+  // The form, as it was when the catalog was opened.
+  pub readonly setup: Setup,
   // The front page, and then one for each stripe that was chosen. None is a finished hat's.
   trail: List<Bookmark>,
   // A finished hat, which covers the trail until it's put away.
   pub readonly shown: Frozen<Page>? = none,
 } where trail.size > 0
+  // Every hat here comes from the yarn and tastes on the form, which browsing doesn't change.
+  claim every mark in @trail { @setup.makes(mark.page.hat) }
+  claim every mark in @trail {
+    every sample in mark.samples { @setup.makes(sample.page.hat) }
+  }
+  claim if @shown is some(page) { @setup.makes(page.hat) and page.hat.is_finished() }
+  claim every method { @setup == old @setup }
+  // The trail starts at the page that has every hat, and each of its pages has a highlighted
+  // choice.
+  claim @trail[0].page.hat.stripes.is_empty()
+  claim every mark in @trail { mark.selected < mark.page.choices.size }
 
-pub fn Browser.new(take front: Page) -> Browser {
-  require not front.choices.is_empty()
+pub fn Browser.new(take setup: Setup) -> Browser {
+  require not setup.count.is_zero()
+  claim result.setup == setup
 
-  Browser { trail: [Bookmark { page: Frozen.of(front) }] }
+  front = catalog.front_page(setup.bag, setup.tastes)
+  Browser { setup, trail: [Bookmark { page: Frozen.of(front) }] }
 }
 
 pub fn Browser.front(self) -> Frozen<Page> { @trail[0].page }

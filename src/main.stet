@@ -8,7 +8,6 @@ import terminal
 import extra/term_ui as ui
 import extra/tui
 import ./app { App }
-import ./catalog { Page }
 import ./pattern
 import ./view
 
@@ -31,9 +30,18 @@ fn run_on_screen(edit app: App) -> ui.Ending {
   ending
 }
 
-fn print_pattern(page: Page) {
+// Prints the finished hat that was on the screen, if there was one.
+fn print_pattern(app: App) {
+  claim before pattern.lines(page) {
+    app.stage is :browsing(browser)
+      and browser.shown is some(shown)
+      and page == shown.value
+      and app.setup().makes(page.hat)
+  }
+
+  page = app.hat_to_print() else return
   palette = terminal.palette(:output)
-  for line in pattern.lines(page) { Console.print(tui.format_runs(line, palette)) }
+  for line in pattern.lines(page.value) { Console.print(tui.format_runs(line, palette)) }
 }
 
 fn main() -> u8 {
@@ -45,7 +53,7 @@ fn main() -> u8 {
 
   match ending {
     :quit => {
-      if app.hat_to_print() is some(page) { print_pattern(page.value) }
+      print_pattern(app)
       0
     }
     :interrupted => 130  // as a shell reports Ctrl-C

@@ -1,6 +1,8 @@
 // The form on which the knitter enters yarn and tastes.
 import big { Integer }
 import ./counting
+import ./designs { hats_from }
+import ./hat { Hat }
 import ./tastes { HatRows, StripeRows, Tastes }
 import ./yarn { Bag, BallRows, Color }
 
@@ -21,6 +23,15 @@ pub type Setup {
   // Whether the next digit goes after the color's number, or replaces it.
   is_typing: Bool = false,
   pub taste: Taste = :hat_rows,
+}
+  // The count on the form is right, whatever was changed last.
+  claim @count.value() == hats_from(@bag, @tastes, [])
+
+// Whether the hat comes from the yarn and tastes on this form.
+pub spec fn Setup.makes(self, hat: Hat) -> Bool { hat.bag == @bag and hat.tastes == @tastes }
+
+pub spec fn Setup.is_like(self, other: Setup) -> Bool {
+  @bag == other.bag and @tastes == other.tastes
 }
 
 pub fn Setup.new(bag: Bag, tastes: Tastes) -> Setup {

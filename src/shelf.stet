@@ -10,6 +10,8 @@ pub data Sample { number: Integer, page: Frozen<Page> }
 // Takes one hat from each of `slots` equal parts of the page, so that no two are the same. If the
 // page has fewer hats than that, it takes them all.
 pub fn pick_samples(page: Frozen<Page>, slots: Size) -> List<Sample> {
+  claim every sample in result { sample.page.hat == page.hat }
+
   parts = sample_count(page.count, slots)
   var samples = List<Sample>()
   for part in 0..parts {
@@ -34,6 +36,12 @@ fn share_of(count: Integer, part: Int, parts: Int) -> Integer {
 
 // Adds a stripe to the first sample that isn't finished.
 pub fn knit_stripe(edit samples: List<Sample>) {
+  claim samples.size == old samples.size
+  claim every at, sample in samples {
+    was = (old samples)[at].page.hat
+    sample.page.hat.bag == was.bag and sample.page.hat.tastes == was.tastes
+  }
+
   edit sample =
     samples.first_where(each_sample => not each_sample.page.hat.is_finished()) else return
   sample.page = Frozen.of(sample.page.toward(sample.number))

@@ -3,12 +3,21 @@ import extra/term_ui as ui
 import extra/tui { Style }
 import ./app { App, Question }
 import ./browser_view
+import ./pattern
+import ./picture
 import ./setup_view
 
 // This runs again after every key or timer, so change the state only inside a handler, such as
 // `if ui.is_pressed(…)` or `if ui.every(…)`.
 pub fn show(edit app: App) {
-  if edit app.browser is some(browser) {
+  // Each hat that's drawn or written out comes from the yarn and tastes on the form.
+  claim before picture.draw_hat(_, hat) { (old app).setup().makes(hat) }
+  claim before pattern.lines(page) { (old app).setup().makes(page.hat) and page.hat.is_finished() }
+
+  // Nothing in the catalog changes those.
+  claim if (old app).stage is :browsing(_) { app.setup().is_like((old app).setup()) }
+
+  if edit app.stage is :browsing(browser) {
     browser_view.show(edit browser)
     if ui.is_pressed(:char('g'), help: "go to") { app.question = Question {} }
     if edit app.question is some(question)
@@ -18,9 +27,9 @@ pub fn show(edit app: App) {
 
     if ui.is_pressed(:escape, help: "back") or ui.is_pressed(:backspace) { app.go_back() }
     if ui.is_pressed(:char('y'), help: "yarn") { app.close_catalog() }
-  } else {
+  } else if edit app.stage is :entering(form) {
     ui.label("Every Possible Striped Hat", style: Style { bold: true }, align: :center)
-    setup_view.show(edit app.setup)
+    setup_view.show(edit form)
     if ui.is_pressed(:enter, help: "browse the hats") { app.open_catalog() }
   }
 

@@ -34,24 +34,24 @@ fn after(keys: Str) -> Player {
 
 test "yarn is typed in, and the count follows" {
   player = after("e14{down}14")
-  expect player.app.setup.bag == Bag.of([(:white, 14), (:cream, 14)])
-  count = counting.count_hats(player.app.setup.bag, player.app.setup.tastes)
+  expect player.app.setup().bag == Bag.of([(:white, 14), (:cream, 14)])
+  count = counting.count_hats(player.app.setup().bag, player.app.setup().tastes)
   expect player.screen.contains("{count.decimal().with_commas()} hats")
 }
 
 test "the first digit replaces a ball's rows, and they stay in range" {
-  expect after("{down}7").app.setup.bag.rows_of(:cream) == 7
-  expect after("{down}{backspace}2").app.setup.bag.rows_of(:cream) == 12
-  expect after("9999{right}").app.setup.bag.rows_of(:white) == 999
-  expect after("{left}{right}").app.setup.bag.rows_of(:white) == 1
+  expect after("{down}7").app.setup().bag.rows_of(:cream) == 7
+  expect after("{down}{backspace}2").app.setup().bag.rows_of(:cream) == 12
+  expect after("9999{right}").app.setup().bag.rows_of(:white) == 999
+  expect after("{left}{right}").app.setup().bag.rows_of(:white) == 1
 }
 
 test "a number starts afresh after leaving the bag and coming back" {
-  expect after("12{each("\t\t", "\ry")}5").app.setup.bag.rows_of(:white) == 5
+  expect after("12{each("\t\t", "\ry")}5").app.setup().bag.rows_of(:white) == 5
 }
 
 test "each taste can be changed" {
-  expect after("\t{left}{down}{right}{down}{left}{down}{right}{down}{left}").app.setup.tastes
+  expect after("\t{left}{down}{right}{down}{left}{down}{right}{down}{left}").app.setup().tastes
     == Tastes {
       hat_rows: 27,
       thinnest: 3,
@@ -62,8 +62,8 @@ test "each taste can be changed" {
 }
 
 test "the thinnest and thickest stripes never cross" {
-  expect after("\t{down}{right.repeat(8)}").app.setup.tastes.thickest == 10
-  expect after("\t{down}{down}{left.repeat(9)}").app.setup.tastes.thinnest == 1
+  expect after("\t{down}{right.repeat(8)}").app.setup().tastes.thickest == 10
+  expect after("\t{down}{down}{left.repeat(9)}").app.setup().tastes.thinnest == 1
 }
 
 test "it says why there are no hats" {
@@ -97,7 +97,7 @@ test "going back retraces each step, as far as the bag" {
   player.press("\r")
   expect player.shows("No. 2")
   player.press(backspace + backspace)
-  expect player.shows("Rows of yarn in the bag") and player.app.setup.bag.rows_of(:white) == 4
+  expect player.shows("Rows of yarn in the bag") and player.app.setup().bag.rows_of(:white) == 4
 }
 
 test "left and right go from color to color" {
@@ -123,7 +123,11 @@ test "the counts on the screen add up" {
 // The form, with 40 rows of each of the card's first colors.
 fn with_plenty(colors: Int, tastes: Tastes, size: (Int, Int)) -> Player {
   bag = Bag.of(Color.all[..colors].map(color => (color, BallRows(40))))
-  var player = Player { app: App { setup: Setup.new(bag, tastes) }, session: ui.Session.new(size) }
+  var player = Player {
+    app: App { stage: :entering(Setup.new(bag, tastes)) },
+    session: ui.Session.new(size),
+  }
+
   player.press("")
   player
 }
@@ -211,7 +215,7 @@ test "the longest name of a count fits on its line" {
 test "changing the yarn starts a new catalog" {
   var player = in_small_catalog()
   player.press("\rye\r")
-  expect player.app.browser is none and player.shows("The bag is empty")
+  expect player.app.stage is :entering(_) and player.shows("The bag is empty")
   player.press("8\r")
   expect player.shows("1 hat in all")
 }
@@ -292,7 +296,7 @@ test "a screen of any size can be drawn" (columns: u8, rows: u8) {
     player.wait(2)
   }
 
-  expect player.app.browser is none
+  expect player.app.stage is :entering(_)
 }
 
 test "no keys or clicks show a hat that the bag can't make" (choices: List<u8>) {
@@ -303,7 +307,7 @@ test "no keys or clicks show a hat that the bag can't make" (choices: List<u8>) 
     player.session.send_event(events[choice % events.size])
     player.wait(1)
     page = player.app.hat_to_print() else continue
-    (form, rows) = (player.app.setup, page.hat.rows())
+    (form, rows) = (player.app.setup(), page.hat.rows())
     expect rows.size == form.tastes.hat_rows and model.is_tasteful(rows, form.bag, form.tastes)
     expect rows.all(color => rows.count(row => row == color) <= form.bag.rows_of(color))
   }
