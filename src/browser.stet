@@ -84,16 +84,38 @@ pub fn Browser.skip_color(edit self, step: Int) {
 }
 
 pub fn Browser.choose(edit self) {
+  spec was = old self
+  claim (if @trail.size > was.trail.size { some(@page()) } else { @shown }) is some(opened)
+    and opened.hat.stripes == was.page().hat.stripes + [was.page().choices[was.selected()].stripe]
+
   next = Frozen.of(@page().open(@selected()))
   if next.hat.is_finished() { @shown = next } else { @trail.push(Bookmark { page: next }) }
 }
 
 // Shows any hat that begins with the stripes that were chosen.
-pub fn Browser.surprise(edit self) { @shown = Frozen.of(surprise.pick(@page().value)) }
+pub fn Browser.surprise(edit self) {
+  claim @shown is some(found) and @page().hat.stripes.is_prefix_of(found.hat.stripes)
+  claim identical(@trail, old @trail)
+
+  // It's picked from the whole page, whatever is highlighted or was shown before.
+  claim before surprise.pick(from) { from == (old self).page().value }
+  claim last surprise.pick returned picked and @shown is some(found) and found.value == picked
+
+  @shown = Frozen.of(surprise.pick(@page().value))
+}
 
 // Shows the hat that has this number, even if it doesn't begin with the chosen stripes. Returns
 // false if there's none.
 pub fn Browser.look_up(edit self, number: Integer) -> Bool {
+  claim result == (1 <= number.value() <= @setup.count.value())
+  claim if result {
+    @shown is some(page) and page.first.value() == number.value()
+  } else {
+    @shown == old @shown
+  }
+
+  claim identical(@trail, old @trail)
+
   found = @front().find(number) else return false
   @shown = Frozen.of(found)
   true

@@ -8,6 +8,10 @@ pub fn pick(page: Page) -> Page {
   claim result.hat.is_finished() and page.hat.stripes.is_prefix_of(result.hat.stripes)
   claim result.hat.bag == page.hat.bag and result.hat.tastes == page.hat.tastes
 
+  // The draw is among all of the page's numbers, and the hat is the one that was drawn.
+  claim before number_among(first, count) { first == page.first and count == page.count }
+  claim last number_among returned number and result.first.value() == number.value()
+
   page.find(number_among(page.first, page.count)) else panic("the number is on the page")
 }
 
