@@ -81,12 +81,9 @@ fn balls_left(hat: Hat) -> List<Ball> {
 
   var balls = List<Ball>()
   for done, color in Color.all {
-    invariant is_by_color(balls)
     invariant every ball in balls {
       Int(ball.color) < done and ball.limit() == limit_for(hat, ball.color)
     }
-
-    invariant every at in 0..done { has_color(balls, at) or limits_for(hat)[at] == exactly(0) }
 
     if hat.yarn_left(color) == 0 { continue }
     fewest = if hat.still_needs(color) { 1 } else { 0 }
@@ -155,7 +152,6 @@ fn tally_ball(hat: Hat, ball: Ball, others: Fillings, blocks: Blocks) -> List<Ta
 
   var tallies = List<Tally>()
   for rows in 1..ball.most + 1 {
-    invariant are_right(tallies, hat) and is_in_order(tallies)
     invariant every tally in tallies {
       tally.stripe.color == ball.color and tally.stripe.rows < rows
     }
@@ -165,7 +161,6 @@ fn tally_ball(hat: Hat, ball: Ball, others: Fillings, blocks: Blocks) -> List<Ta
     }
 
     stripe = Stripe { color: ball.color, rows }
-    proof fillings.refusal_loses_no_hat(hat, stripe)
     if not hat.can_take(stripe) { continue }
 
     hats = count_under(hat, stripe, ball, others, blocks)
@@ -356,15 +351,7 @@ fn Fillings.with_balls(self, balls: [Ball], blocks: Blocks) -> Fillings {
   claim every at in 0..Color.all.size { has_color(balls, at) or result.limits[at] == @limits[at] }
 
   var filled = self
-  for done, ball in balls {
-    invariant filled.matches(blocks)
-    invariant every i in 0..done { filled.limits[Int(balls[i].color)] == balls[i].limit() }
-    invariant every at in 0..Color.all.size {
-      (any i in 0..done { Int(balls[i].color) == at }) or filled.limits[at] == @limits[at]
-    }
-
-    filled = filled.with_ball(ball, blocks)
-  }
+  for ball in balls { filled = filled.with_ball(ball, blocks) }
 
   filled
 }
@@ -395,7 +382,6 @@ fn Fillings.with_ball(self, ball: Ball, blocks: Blocks) -> Fillings {
 
     spec fewer = ways
     for count, signed_ways in blocks.ways[own_rows] {
-      invariant ways.size == @ways.size and has_room_for_cuts(ways, @tastes)
       invariant every rows in 0..ways.size {
         every cuts in 0..ways[rows].size {
           ways[rows][cuts].value()
@@ -446,7 +432,6 @@ fn Fillings.add_placings(
   }
 
   for cuts in 0..ways[own_rows].size {
-    invariant ways.size == @ways.size and has_room_for_cuts(ways, @tastes)
     invariant every r in 0..ways.size {
       every c in 0..ways[r].size {
         ways[r][c].value()
@@ -455,10 +440,8 @@ fn Fillings.add_placings(
       }
     }
 
-    proof weaving.stripes_add_up(@tastes, ways.size - 1 - own_rows, own_rows)
     placings = signed_ways.mul_int(interleavings(cuts, count))
     for rows in own_rows..ways.size {
-      invariant ways.size == @ways.size and has_room_for_cuts(ways, @tastes)
       invariant every r in 0..ways.size {
         every c in 0..ways[r].size {
           ways[r][c].value()
@@ -471,14 +454,10 @@ fn Fillings.add_placings(
         }
       }
 
-      if cuts >= ways[rows].size {
-        prove every r in rows..ways.size { ways[r].size <= ways[rows].size }
-        break
-      }
+      if cuts >= ways[rows].size { break }
 
       proof weaving.stripes_add_up(@tastes, ways.size - 1 - rows, own_rows)
       rest = @ways[rows - own_rows][cuts + count]
-      prove placings.value() * rest.value() == @weave(own_rows, rows, cuts).term(count)
       if not rest.is_zero() { ways[rows][cuts] = ways[rows][cuts].add(placings.mul(rest)) }
     }
   }

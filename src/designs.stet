@@ -80,14 +80,6 @@ pub proof fn no_hat_is_distasteful(bag: Bag, tastes: Tastes, stripes: [Stripe], 
 
   if rank > 0 and height(stripes) < tastes.hat_rows {
     no_hat_is_distasteful(bag, tastes, stripes, rank - 1)
-    taste_of_one_more(tastes, stripes, stripe_at(rank - 1))
     no_hat_is_distasteful(bag, tastes, stripes + [stripe_at(rank - 1)], ranks)
   }
-}
-
-pub proof fn taste_of_one_more(tastes: Tastes, stripes: [Stripe], stripe: Stripe) {
-  claim is_tasteful(tastes, stripes + [stripe])
-    == (is_tasteful(tastes, stripes)
-      and suits(tastes, stripe.rows)
-      and stripes.last()?.color != stripe.color)
 }

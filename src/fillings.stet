@@ -103,8 +103,6 @@ pub proof fn by_first_thing(tastes: Tastes, limits: [Limit], rows: Int, cuts: In
     == (if rows == 0 and cuts == 0 and may_stop(limits) { 1 } else { 0 })
       + fillings(tastes, limits, rows, cuts - 1)
       + starting_any(tastes, limits, rows, cuts, limits.size)
-
-  if rows < 0 or cuts < 0 { no_rows_no_stripe(tastes, limits, rows, cuts, limits.size) }
 }
 
 pub proof fn no_rows_no_stripe(tastes: Tastes, limits: [Limit], rows: Int, cuts: Int, colors: Int) {
@@ -143,14 +141,7 @@ pub proof fn hats_are_fillings(limits: [Limit], bag: Bag, tastes: Tastes, stripe
     hats_are_fillings_below(limits, bag, tastes, stripes, Color.all.size - 1, max_hat_rows)
   } else {
     no_rows_no_stripe(tastes, limits, to_go, 0, limits.size)
-    if to_go == 0 { stops_when_knittable(limits, bag, tastes, stripes) }
   }
-}
-
-proof fn stops_when_knittable(limits: [Limit], bag: Bag, tastes: Tastes, stripes: [Stripe]) {
-  require describes(limits, bag, tastes, stripes) and is_tasteful(tastes, stripes)
-  require height(stripes) == tastes.hat_rows
-  claim may_stop(limits) == is_knittable(bag, tastes, stripes)
 }
 
 proof fn hats_are_fillings_below(
@@ -177,11 +168,7 @@ proof fn hats_are_fillings_below(
 
   if width > 0 {
     stripe = stripe_at(at * max_hat_rows + width - 1)
-    prove Int(stripe.color) == at and stripe.rows == width
     hats_are_fillings_below(limits, bag, tastes, stripes, at, width - 1)
-    by_first_stripe(tastes, limits, to_go, 0, at, width)
-    designs.taste_of_one_more(tastes, stripes, stripe)
-    limits_after(limits, bag, tastes, stripes, stripe)
     if is_tasteful(tastes, stripes + [stripe]) {
       hats_are_fillings(spent(limits, at, width), bag, tastes, stripes + [stripe])
     } else {
@@ -190,18 +177,6 @@ proof fn hats_are_fillings_below(
   } else if at > 0 {
     hats_are_fillings_below(limits, bag, tastes, stripes, at - 1, max_hat_rows)
   }
-}
-
-pub proof fn limits_after(
-  limits: [Limit],
-  bag: Bag,
-  tastes: Tastes,
-  stripes: [Stripe],
-  stripe: Stripe,
-) {
-  require describes(limits, bag, tastes, stripes)
-  claim describes(spent(limits, Int(stripe.color), stripe.rows), bag, tastes, stripes + [stripe])
-  claim height(stripes + [stripe]) == height(stripes) + stripe.rows
 }
 
 pub spec fn is_hopeless(limit: Limit) -> Bool { limit.most < 0 or limit.most < limit.fewest }
@@ -325,8 +300,6 @@ pub proof fn most_or_fewer(
 
   if cuts > 0 { most_or_fewer(tastes, limits, rows, cuts - 1, own, range) }
   most_or_fewer_any(tastes, limits, rows, cuts, own, range, limits.size)
-  prove may_stop(whole) == (may_stop(fewer) or may_stop(most))
-  prove not (may_stop(fewer) and may_stop(most))
 }
 
 proof fn most_or_fewer_any(
@@ -422,8 +395,6 @@ pub proof fn hats_under_follow(hat: Hat, stripe: Stripe) {
       0
     }
 
-  designs.taste_of_one_more(hat.tastes, hat.stripes, stripe)
-  limits_after(limits_for(hat), hat.bag, hat.tastes, hat.stripes, stripe)
   if is_tasteful(hat.tastes, hat.stripes + [stripe]) {
     hats_are_fillings(
       spent(limits_for(hat), own, stripe.rows),

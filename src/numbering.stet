@@ -50,14 +50,10 @@ proof fn add_up_below(choices: [Tally], hat: Hat, at: Int, rank: Int) {
   claim total(choices[..at]) == hats_below(hat.bag, hat.tastes, hat.stripes, rank)
   decreases rank
 
-  if rank == 0 {
-    if at > 0 { prove rank_of(choices[0].stripe) < 0 }
-  } else if at > 0 and rank_of(choices[at - 1].stripe) == rank - 1 {
-    prove choices[at - 1].stripe == stripe_at(rank - 1)
+  if rank == 0 { return }
+  if at > 0 and rank_of(choices[at - 1].stripe) == rank - 1 {
     add_up_below(choices, hat, at - 1, rank - 1)
   } else {
-    prove every i in 0..choices.size { rank_of(choices[i].stripe) != rank - 1 }
-    prove accounts_for(choices, hat, stripe_at(rank - 1))
     add_up_below(choices, hat, at, rank - 1)
   }
 }
@@ -70,11 +66,7 @@ proof fn ranks_take_turns(bag: Bag, tastes: Tastes, stripes: [Stripe], stripe: S
     <= hats_below(bag, tastes, stripes, rank)
   decreases rank
 
-  if rank - 1 > rank_of(stripe) {
-    ranks_take_turns(bag, tastes, stripes, stripe, rank - 1)
-  } else {
-    prove stripe_at(rank - 1) == stripe
-  }
+  if rank - 1 > rank_of(stripe) { ranks_take_turns(bag, tastes, stripes, stripe, rank - 1) }
 }
 
 proof fn within_the_page_below(bag: Bag, tastes: Tastes, stripes: [Stripe]) {
@@ -82,8 +74,6 @@ proof fn within_the_page_below(bag: Bag, tastes: Tastes, stripes: [Stripe]) {
   claim height(unpicked(stripes)) < height(stripes)
   claim first_number(bag, tastes, unpicked(stripes)) <= first_number(bag, tastes, stripes)
   claim end_number(bag, tastes, stripes) <= end_number(bag, tastes, unpicked(stripes))
-
-  prove unpicked(stripes) + [stripes[stripes.size - 1]] == stripes
 
   ranks_take_turns(bag, tastes, unpicked(stripes), stripes[stripes.size - 1], ranks)
 }
@@ -116,9 +106,6 @@ proof fn branches_share_no_number(bag: Bag, tastes: Tastes, a: [Stripe], b: [Str
     branches_share_no_number(bag, tastes, a, unpicked(b))
   } else {
     (top_of_a, top_of_b) = (a[a.size - 1], b[b.size - 1])
-    prove unpicked(a) == unpicked(b)
-      and unpicked(a) + [top_of_a] == a
-      and unpicked(b) + [top_of_b] == b
     if rank_of(top_of_a) < rank_of(top_of_b) {
       ranks_take_turns(bag, tastes, unpicked(a), top_of_a, rank_of(top_of_b))
     } else {
@@ -131,11 +118,8 @@ pub proof fn hats_share_no_number(bag: Bag, tastes: Tastes, a: [Stripe], b: [Str
   require is_knittable(bag, tastes, a) and is_knittable(bag, tastes, b) and a != b
   claim first_number(bag, tastes, a) != first_number(bag, tastes, b)
 
-  longer_is_taller(a, b)
-  longer_is_taller(b, a)
-  branches_share_no_number(bag, tastes, a, b)
-}
+  // They're equally tall, so neither begins with the other.
+  prove not a.is_prefix_of(b) and not b.is_prefix_of(a)
 
-proof fn longer_is_taller(a: [Stripe], b: [Stripe]) {
-  claim if a.is_prefix_of(b) and a != b { height(a) < height(b) }
+  branches_share_no_number(bag, tastes, a, b)
 }

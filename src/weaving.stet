@@ -281,8 +281,6 @@ pub proof fn adds_a_color(weave: Weave, own: Int, end: Int) {
     adds_a_color(weave.after_cut(), own, end)
     any_color_first(weave, own, end, weave.others.size)
     too_many_blocks(weave.tastes, weave.own_rows, end, max_hat_rows)
-    prove weave.own_first(end, max_hat_rows) == weave.own_first(end - 1, max_hat_rows)
-    prove may_stop(weave.limits(own)) == (weave.own_rows == 0 and may_stop(weave.others))
   }
 }
 
@@ -314,9 +312,10 @@ pub proof fn own_color_first(weave: Weave, own: Int, end: Int, width: Int) {
   own_first_by_stripe(weave, end, width)
   nothing_to_weave(weave, end, own, width)
   if width > 0 and weave.rows() > 0 {
-    fillings.by_first_stripe(weave.tastes, weave.limits(own), weave.rows(), weave.cuts, own, width)
     own_color_first(weave, own, end, width - 1)
     rest = weave.after_own(width)
+
+    // What's left after that stripe is a weave with fewer rows of the new color.
     prove spent(weave.limits(own), own, width) == rest.limits(own)
     adds_a_color(rest, own, end)
     own_color_first(rest, own, end, max_hat_rows)
@@ -332,9 +331,10 @@ proof fn other_color_first(weave: Weave, own: Int, end: Int, at: Int, width: Int
   other_first_by_stripe(weave, end, at, width)
   nothing_to_weave(weave, end, at, width)
   if width > 0 and weave.rows() > 0 {
-    fillings.by_first_stripe(weave.tastes, weave.limits(own), weave.rows(), weave.cuts, at, width)
     other_color_first(weave, own, end, at, width - 1)
     rest = weave.after_other(at, width)
+
+    // What's left after that stripe is a weave with fewer rows of the other colors.
     prove spent(weave.limits(own), at, width) == rest.limits(own)
     adds_a_color(rest, own, end)
     other_color_first(rest, own, end, at, max_hat_rows)
@@ -383,10 +383,7 @@ proof fn gap_is_filled_or_not(weave: Weave, end: Int) {
   decreases end
 
   one_way_alone(end - 1)
-  if end > 1 {
-    gap_is_filled_or_not(weave, end - 1)
-    one_way_alone(end - 2)
-  }
+  if end > 1 { gap_is_filled_or_not(weave, end - 1) }
 }
 
 pub proof fn follows_own_color(weave: Weave, own: Int, end: Int) {
