@@ -13,6 +13,10 @@
 4. The counts under the next choices add up exactly to the current count.
 5. With the same yarn and tastes, each number always names one distinct hat.
 6. A surprise begins with the stripes that I chose, and can be any hat that does.
+7. A number that I wrote down keeps naming its hat, in later versions too.
+8. The printed rows give all the yarn and tastes that the hat's number depends on.
+9. Every count on the screen is right, however long it is.
+10. The hats on the screen, and the one that's printed, come from the yarn and tastes on the form.
 
 ## Other rules
 - A hat is its rows from the brim to the crown. Stripes that touch have different colors, and a hat of one color is one stripe.
@@ -23,5 +27,7 @@
 - The thinnest and thickest stripes push each other along, so they never cross.
 - "Use every color" means every color that the bag has any of.
 - A count that's too long for its line is cut short to its name, as in "12.3 trillion", and is shown exactly when it's highlighted.
+- A number that's too long for a preview's caption is cut off with an ellipsis.
+- The stripe that finishes a hat doesn't count as chosen, so a surprise from there may end another way.
 - Going to a number, or turning from hat to hat, covers the whole catalog. It leaves the chosen stripes as they were, and the next surprise still begins with them.
 - Going back to the yarn forgets the chosen stripes.

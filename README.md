@@ -24,21 +24,37 @@ bag answers at once. The slowest, with all 16 colors and 40 rows of very thin st
 half a second for a stripe and a few seconds for a surprise.
 
 ## How sure is it?
-**Proved:**
-- No hat uses more of a color than the bag holds.
-- A finished hat is as tall as you asked, and follows your tastes.
-- A surprise begins with the stripes that you chose.
+A hat is *knittable* if it's as tall as you asked, follows your tastes and uses no more of a color
+than the bag holds. src/designs.stet says so for the proofs, apart from the code that it judges.
 
-**Checked whenever a page of the catalog is opened:** the counts under its choices add up exactly to
-its count. If they didn't, the page wouldn't open.
+**Proved, for any yarn and tastes:**
+- No hat uses more of a color than the bag holds, and every finished hat is knittable.
+- Each count is exactly the number of knittable hats that begin that way: on the form, on a page, and
+  under each choice. The counts under a page's choices add up exactly to its count.
+- Every knittable hat is in the catalog. A stripe is offered just when some such hat goes on with it.
+- With the same yarn and tastes, two hats have the same number only if they have the same stripes,
+  and a hat has the same number however you reach it. Going to any number from 1 to the count gives
+  the hat that has it, and other numbers are refused.
+- Opening a page or looking up a number always ends, and can't crash unless memory or stack runs out.
+- Every hat that's handed over to be drawn or printed comes from the yarn and tastes on the form, and
+  nothing in the catalog changes those.
+- Choosing adds the highlighted stripe. A surprise begins with the stripes that you chose, and its
+  number is drawn from all of that page's numbers, whatever is highlighted.
 
-**Proved for every page that passes that check:** with the same yarn and tastes, two hats have the
-same number only if they have the same stripes, and a hat has the same number however you reach it.
-Looking up a number gives the hat that has it.
+The proofs stop at those hats and numbers, before they become text or a picture. They rely on what
+Stet's library claims of its big numbers.
 
 **Only tested:**
-- That the counts are right and no hat is left out. Small catalogs are compared with a plain list of
-  every hat, and a few large counts with ones that were worked out another way.
-- That every remaining hat is equally likely as a surprise.
-- The keys, the pictures and the printed rows, and that the screens pass your yarn, tastes and
-  choices to the catalog.
+- That the keys do what the table says, and that the form takes and shows what you type.
+- That counts and numbers are written correctly on the screen, in full or by name, and that the
+  pictures are right and the previews follow the highlighted stripe.
+- That the printed rows read back as the hat, its number, and all of the yarn and tastes.
+- That the draw for a surprise is fair, so that every remaining hat is equally likely.
+- That numbers stay the same from one version to the next. The proofs take the card's order of colors
+  as given, so tests pin that order and some numbered hats.
+
+**Checked at run time:** only the indexes, sums and preconditions in the code around the catalog, such
+as the screens. If one failed there, that key would be undone.
+
+Tests also compare the counts with a plain list of every hat and with a count by rows, in case the
+proofs' idea of a hat is wrong.

@@ -9,6 +9,9 @@
 // takes those hats out again. A *block* is one or more stripes of a color that are stuck together,
 // and each join in it flips its sign. A hat with touching stripes is then counted as often with a
 // minus as with a plus, and every proper hat is counted once.
+//
+// designs.stet says what the counts should be, fillings.stet what the tables hold, and weaving.stet
+// why adding a color this way is right.
 import big { Integer }
 import ./designs { hats_from, hats_under }
 import ./fillings { Limit, fillings, following, limit_for, limited, limits_for }
@@ -352,7 +355,6 @@ fn Fillings.with_balls(self, balls: [Ball], blocks: Blocks) -> Fillings {
 
   var filled = self
   for ball in balls { filled = filled.with_ball(ball, blocks) }
-
   filled
 }
 

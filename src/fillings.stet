@@ -10,6 +10,7 @@ import ./yarn { Bag, Color }
 // of limits has one for each color on the card.
 pub spec data Limit { fewest: Int, most: Int }
 
+// The limits after a stripe of the color that's at this place on the card.
 pub spec fn spent(limits: [Limit], at: Int, rows: Int) -> [Limit] {
   claim result.size == limits.size
 
@@ -144,6 +145,8 @@ pub proof fn hats_are_fillings(limits: [Limit], bag: Bag, tastes: Tastes, stripe
   }
 }
 
+// The same for the hats whose next stripe is of an earlier color than `at`, or of that color and up
+// to `width` rows.
 proof fn hats_are_fillings_below(
   limits: [Limit],
   bag: Bag,
@@ -191,6 +194,7 @@ pub proof fn hopeless_limit(tastes: Tastes, limits: [Limit], rows: Int, cuts: In
   hopeless_any(tastes, limits, rows, cuts, own, limits.size)
 }
 
+// The three definitions call each other, so an induction over them takes three lemmas.
 proof fn hopeless_any(
   tastes: Tastes,
   limits: [Limit],
@@ -273,6 +277,7 @@ pub proof fn only_cuts(tastes: Tastes, limits: [Limit], rows: Int, cuts: Int) {
   }
 }
 
+// The limits, with another for the color at `own`.
 pub spec fn limited(limits: [Limit], own: Int, fewest: Int, most: Int) -> [Limit] {
   require 0 <= own < limits.size
 
@@ -385,6 +390,7 @@ pub spec fn limits_for(hat: Hat) -> [Limit] {
   Color.all.map(color => limit_for(hat, color))
 }
 
+// The hats under a stripe are the fillings that can follow it, with what yarn it leaves.
 pub proof fn hats_under_follow(hat: Hat, stripe: Stripe) {
   spec own = Int(stripe.color)
   spec to_go = hat.tastes.hat_rows - height(hat.stripes)

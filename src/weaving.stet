@@ -268,6 +268,8 @@ pub spec fn Weave.limits(self, own: Int) -> [Limit] {
 
 pub spec fn Weave.rows(self) -> Int { @own_rows + @other_rows }
 
+// The sum is the number of fillings that have the new color too. The next three lemmas show that
+// for each way that the line can start.
 pub proof fn adds_a_color(weave: Weave, own: Int, end: Int) {
   require weave.is_for(own, end)
   claim fillings(weave.tastes, weave.limits(own), weave.rows(), weave.cuts) == weave.total(end)
@@ -386,6 +388,7 @@ proof fn gap_is_filled_or_not(weave: Weave, end: Int) {
   if end > 1 { gap_is_filled_or_not(weave, end - 1) }
 }
 
+// This is the sum that counts the hats under a stripe.
 pub proof fn follows_own_color(weave: Weave, own: Int, end: Int) {
   require weave.is_for(own, end) and weave.cuts == 0
   claim fillings.following(weave.tastes, weave.limits(own), weave.rows(), 0, own)
