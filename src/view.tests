@@ -1,7 +1,9 @@
 // A Session runs the view with no terminal.
+import extra/tui
 import ./counting
 import ./fakes { EveryByte }
 import ./model
+import ./onlooker { Portrait }
 import ./setup { Setup }
 import ./tastes { Tastes }
 import ./yarn { Bag, BallRows, Color }
@@ -12,7 +14,12 @@ const left = "\x1b[D"
 const escape = "\x1b"
 const backspace = "\x7f"
 
-type Player { app: App, session: ui.Session, screen: Text = "" }
+type Player {
+  app: App,
+  session: ui.Session,
+  frame: tui.Frame = tui.Frame.new((0, 0)),
+  screen: Text = "",
+}
 
 fn Player.new(size: (Int, Int) = (80, 24)) -> Player {
   var player = Player { app: App.new(), session: ui.Session.new(size) }
@@ -22,8 +29,8 @@ fn Player.new(size: (Int, Int) = (80, 24)) -> Player {
 
 fn Player.press(edit self, keys: Str) {
   @session.send_keys(keys)
-  @screen =
-    @session.render((edit provider) => with ui.View = edit provider { show(edit @app) }).text()
+  @frame = @session.render((edit provider) => with ui.View = edit provider { show(edit @app) })
+  @screen = @frame.text()
 }
 
 fn after(keys: Str) -> Player {
@@ -285,6 +292,41 @@ test "the previews follow the highlighted stripe, and then the screen rests" {
   expect not player.shows("No. 3")
   player.wait(3)
   expect player.shows("With this stripe No. 4")
+}
+
+fn rows_of(stripes: [(Color, Int)]) -> List<Color> {
+  stripes.flat_map(((color, rows)) => List.filled(rows, color))
+}
+
+test "the pictures are of the highlighted stripe, of a hat under it and of the finished hat" {
+  var player = in_small_catalog()
+  player.press(down.repeat(3))
+  player.wait(3)
+  fourth = rows_of([(:cream, 5), (:white, 3)])
+  expect onlooker.portraits(player.frame) == [
+    Portrait { rows: rows_of([(:cream, 5)]), caption: "With this stripe" },
+    Portrait { rows: fourth, caption: "No. 4" },
+  ]
+
+  player.press("\r\r")
+  expect onlooker.portraits(player.frame) == [Portrait { rows: fourth }]
+}
+
+test "going to a preview's number finds the hat in its picture" (moves: [u8; 2]) {
+  set_time_limit(120s)
+  var player = Player.new((140, 24))
+  player.press("\r{down.repeat(moves[0] % 30)}\r{down.repeat(moves[1] % 30)}")
+  while player.session.next_timeout() is not none { player.wait(1) }
+
+  previews = onlooker.portraits(player.frame)
+  expect previews.size == 4
+  for preview in previews[1..] {
+    expect preview.rows.starts_with(previews[0].rows)
+    player.press("g{preview.caption.trim_prefix("No. ")}\r")
+    expect player.shows("Hat {preview.caption} ")
+    expect player.app.hat_to_print()?.hat.rows() == preview.rows
+    expect onlooker.portraits(player.frame) == [Portrait { rows: preview.rows }]
+  }
 }
 
 test "a screen of any size can be drawn" (columns: u8, rows: u8) {
