@@ -67,3 +67,16 @@ pub fn portraits(frame: Frame) -> List<Portrait> {
 
   found
 }
+
+// Each swatch's color and the name that follows it, from the top of the screen down.
+pub fn swatches(frame: Frame) -> List<(Color?, Text)> {
+  cells_of(frame).filter_map(line => {
+    at = try line.find_where(cell => cell.char == '█')
+    (name, _) = try words_in(line[at..]).get(1)
+    if Color.from_name(name) is none { return none }
+
+    // A highlighted line is in reverse, which mustn't change its swatch.
+    style = line[at].style
+    (yarn_of(if style.reverse { style.background } else { style.color }), name)
+  })
+}

@@ -31,3 +31,7 @@ test "every row is drawn in its own color, from the brim up" {
   (red, sky) = (ink(:red), ink(:sky))
   expect styles == [(red, :usual), (red, red), (sky, sky), (sky, sky), (sky, red)]
 }
+
+test "no two yarns look the same on a terminal with 256 colors" {
+  expect Set.of(Color.all.map(color => tui.format_runs([swatch(color)], :ansi256))).size == 16
+}

@@ -27,6 +27,16 @@ fn Player.new(size: (Int, Int) = (80, 24)) -> Player {
   player
 }
 
+fn Player.on_form(bag: Bag, tastes: Tastes, size: (Int, Int)) -> Player {
+  var player = Player {
+    app: App { stage: :entering(Setup.new(bag, tastes)) },
+    session: ui.Session.new(size),
+  }
+
+  player.press("")
+  player
+}
+
 fn Player.press(edit self, keys: Str) {
   @session.send_keys(keys)
   @frame = @session.render((edit provider) => with ui.View = edit provider { show(edit @app) })
@@ -71,6 +81,34 @@ test "each taste can be changed" {
 test "the thinnest and thickest stripes never cross" {
   expect after("\t{down}{right.repeat(8)}").app.setup().tastes.thickest == 10
   expect after("\t{down}{down}{left.repeat(9)}").app.setup().tastes.thinnest == 1
+}
+
+test "the form shows the yarn and tastes that it holds" {
+  (is_even, has_every_color) = each((true, false), (false, true))
+  tastes = Tastes {
+    hat_rows: 12,
+    thinnest: 3,
+    thickest: 7,
+    wants_even_stripes: is_even,
+    wants_every_color: has_every_color,
+  }
+
+  player = Player.on_form(Bag.of([(:white, 999), (:red, 1), (:black, 13)]), tastes, (80, 24))
+  expect player.panel(1)
+    .starts_with("██ white 999 ━━━━━━ ██ cream · ██ yellow · ██ orange · ██ red 1 ━ ")
+  expect player.panel(1).contains("██ gray · ██ black 13 ━━━━━━ ")
+  (even, all) = if is_even { ("yes", "no") } else { ("no", "yes") }
+  expect player.panel(3).starts_with(
+    "Rows in the hat ‹ 12 › Thinnest stripe ‹ 3 › Thickest stripe ‹ 7 › "
+      + "Even stripes only ‹ {even} › Use every color ‹ {all} ›"
+  )
+}
+
+test "each swatch is the color that's named beside it" {
+  (keys, count) = each(("", 16), ("\r", 18), ("\rg1\r", 14))
+  swatches = onlooker.swatches(after(keys).frame)
+  expect swatches.size == count
+  for (color, name) in swatches { expect color == Color.from_name(name) }
 }
 
 test "it says why there are no hats" {
@@ -129,14 +167,7 @@ test "the counts on the screen add up" {
 
 // The form, with 40 rows of each of the card's first colors.
 fn with_plenty(colors: Int, tastes: Tastes, size: (Int, Int)) -> Player {
-  bag = Bag.of(Color.all[..colors].map(color => (color, BallRows(40))))
-  var player = Player {
-    app: App { stage: :entering(Setup.new(bag, tastes)) },
-    session: ui.Session.new(size),
-  }
-
-  player.press("")
-  player
+  Player.on_form(Bag.of(Color.all[..colors].map(color => (color, BallRows(40)))), tastes, size)
 }
 
 // The text that follows this many borders on each line, with any number that was wrapped joined up.
@@ -267,6 +298,16 @@ test "left and right turn from hat to hat, and stop at the ends" {
   expect player.shows("Hat No. 1")
   player.press(right.repeat(6))
   expect player.shows("Hat No. 5") and player.shows("Rows 1-8 ██ cream")
+}
+
+test "up and down scroll a long pattern to either end" {
+  var player = with_six_colors((80, 24))
+  player.press("\rg1\r")
+  expect player.shows("Hat No. 1 ") and not player.shows("Row 40")
+  player.press(down.repeat(40))
+  expect player.shows("Row 40 ██ cream") and player.shows("Tastes: 40 rows")
+  player.press("\x1b[A".repeat(40))
+  expect player.shows("Hat No. 1 ")
 }
 
 test "a hat keeps its number when the same yarn is entered another way" {
