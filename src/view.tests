@@ -370,6 +370,15 @@ test "going to a preview's number finds the hat in its picture" (moves: [u8; 2])
   }
 }
 
+test "a preview of a newborn's hat from the example bag has its whole number" {
+  var player = after("\t{right.repeat(12)}\r{right.repeat(4)}")
+  player.wait(1)
+
+  // Every hat with a teal brim has a number of 15 digits.
+  caption = onlooker.portraits(player.frame)[1].caption
+  expect caption.size == "No. 600,387,098,954,960".size and not caption.contains("…")
+}
+
 test "a screen of any size can be drawn" (columns: u8, rows: u8) {
   set_time_limit(120s)
   var player = in_small_catalog()
