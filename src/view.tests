@@ -5,7 +5,7 @@ import ./fakes { EveryByte }
 import ./model
 import ./onlooker { Portrait }
 import ./setup { Setup }
-import ./tastes { Tastes }
+import ./tastes { HatRows, Tastes }
 import ./yarn { Bag, BallRows, Color }
 
 const down = "\x1b[B"
@@ -377,6 +377,52 @@ test "a preview of a newborn's hat from the example bag has its whole number" {
   // Every hat with a teal brim has a number of 15 digits.
   caption = onlooker.portraits(player.frame)[1].caption
   expect caption.size == "No. 600,387,098,954,960".size and not caption.contains("…")
+}
+
+type Colors = Int where 2 <= it <= 16
+type Columns = Int where 80 <= it <= 200
+type Lines = Int where 24 <= it <= 50
+
+// Visits each screen of a catalog of `colors` to the power of `hat_rows` hats.
+fn expect_nothing_cut_off(colors: Colors, hat_rows: HatRows, size: (Int, Int), moves: Int) {
+  var player = with_plenty(colors, Tastes { hat_rows }, size)
+  count = player.app.setup().count.decimal()
+  expect not player.shows("…")
+
+  player.press("\r{right.repeat(moves)}")
+  player.wait(1)
+  expect not player.shows("…")
+  expect ui.highlighted_text(player.frame)
+    .contains("{Color.all[min(moves, colors - 1)].name.pad_end(6)}  1 ")
+
+  // A caption has all of its hat's number, or else no digits. Up to 33 of them always fit.
+  :browsing(browser) = player.app.stage else panic("the catalog is open")
+  captions = onlooker.portraits(player.frame)[1..].map(portrait => portrait.caption)
+  is_numbered = count.size <= 33 or captions.any(caption => caption.bytes.any(c => c.is_digit()))
+  expect captions.size > 0
+    and captions == browser.samples().map(sample => {
+      if is_numbered { "No. {sample.number.decimal().with_commas()}" } else { "One way to finish" }
+    })
+
+  player.press("g{count}")
+  expect player.shows(count.with_commas()) and not player.shows("…")
+  player.press("\r")
+  expect player.panel(1).starts_with("Hat No. {count.with_commas()} ") and not player.shows("…")
+}
+
+test "nothing is cut off, on any screen of at least 80 by 24" (
+  colors: Colors,
+  hat_rows: HatRows,
+  size: (Columns, Lines),
+  moves: u8,
+) {
+  set_time_limit(120s)
+  expect_nothing_cut_off(colors, hat_rows, (size.0, size.1), Int(moves) % 16)
+}
+
+test "nothing is cut off in the tallest hats, however long their numbers are" {
+  set_time_limit(120s)
+  expect_nothing_cut_off(each(6, 7, 16), 40, each((80, 24), (80, 26)), 15)
 }
 
 test "a screen of any size can be drawn" (columns: u8, rows: u8) {
