@@ -27,7 +27,7 @@
 - The thinnest and thickest stripes push each other along, so they never cross.
 - "Use every color" means every color that the bag has any of.
 - A count that's too long for its line is cut short to its name, as in "12.3 trillion", and is shown exactly when it's highlighted.
-- A number that's too long for a preview's caption is cut off with an ellipsis.
+- A preview's number is wrapped under its hat, and never cut off. If the catalog's last number wouldn't fit there, the previews have no numbers. Up to 33 digits fit at 80 by 24, and more on a taller screen.
 - The stripe that finishes a hat doesn't count as chosen, so a surprise from there may end another way.
 - Going to a number, or turning from hat to hat, covers the whole catalog. It leaves the chosen stripes as they were, and the next surprise still begins with them.
 - Going back to the yarn forgets the chosen stripes.

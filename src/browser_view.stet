@@ -54,7 +54,7 @@ pub fn ask_for_number(edit browser: Browser, edit question: Question) -> Bool {
 }
 
 fn choices(edit browser: Browser) {
-  ui.with_size((columns, _) => ui.row(height: :fill, () => {
+  ui.with_size((columns, rows) => ui.row(height: :fill, () => {
     width = list_width(browser.front().value, columns)
     ui.panel(page_title(browser.page().value), width: :fixed(width), () => {
       page_summary(browser.page().value, width - border)
@@ -62,7 +62,7 @@ fn choices(edit browser: Browser) {
       choice_list(edit browser, width)
     })
 
-    previews(edit browser, columns - width)
+    previews(edit browser, columns - width, rows)
   }))
 }
 
@@ -124,7 +124,7 @@ fn choice_line(choice: Tally, count_width: Int) {
 }
 
 // Shows the hat with the highlighted stripe, and beside it some ways to finish it.
-fn previews(edit browser: Browser, room: Int) {
+fn previews(edit browser: Browser, room: Int, height: Int) {
   hat = browser.page().hat_with(browser.selected())
   narrowest = max(min_portrait_width, picture.columns_for(hat.tastes) * 3 / 4)
   places = max(2, room / (narrowest + portrait_gap))
@@ -134,19 +134,31 @@ fn previews(edit browser: Browser, room: Int) {
     browser.knit_samples(slots)
   }
 
+  // Part of a number would name another hat, so the numbers are left out unless they all fit.
+  number_lines = number_caption(browser.front().last(), width).size
+  is_numbered = picture.lines_for(hat.tastes) + number_lines <= height
+  caption_lines = if is_numbered { number_lines } else { 1 }
+
   ui.row(width: :fill, gap: portrait_gap, padding: (1, 0), () => {
-    if not hat.is_finished() { portrait(hat, width, "With this stripe") }
+    if not hat.is_finished() { portrait(hat, width, ["With this stripe"], caption_lines) }
     for at in 0..browser.sample_count(slots) {
       match browser.samples().get(at) {
-        some(sample) => portrait(sample.page.hat, width, "No. {numerals.exact(sample.number)}")
-        none => portrait(hat, width, " ")
+        some(sample) if is_numbered =>
+          portrait(sample.page.hat, width, number_caption(sample.number, width), caption_lines)
+        some(sample) => portrait(sample.page.hat, width, ["One way to finish"], caption_lines)
+        none => portrait(hat, width, [], caption_lines)
       }
     }
   })
 }
 
-// Shows a hat over its caption, halfway down the screen.
-fn portrait(hat: Hat, width: Int, caption: Str) {
+fn number_caption(number: Integer, width: Int) -> List<Text> {
+  numerals.wrap("No. {numerals.exact(number)}", width)
+}
+
+// Shows a hat over its caption, halfway down the screen. Hats stand level if their captions are
+// given the same number of lines.
+fn portrait(hat: Hat, width: Int, caption: [Text] = [], caption_lines: Size = 1) {
   if width <= 0 { return }
   ui.column(width: :fixed(width), () => {
     ui.spacer()
@@ -154,7 +166,10 @@ fn portrait(hat: Hat, width: Int, caption: Str) {
       height: :fixed(picture.lines_for(hat.tastes)),
       (edit frame) => picture.draw_hat(edit frame, hat),
     )
-    ui.label(caption, align: :center)
+    ui.column(height: :fixed(caption_lines), () => {
+      for line in caption { ui.label(line, align: :center) }
+    })
+
     ui.spacer()
   })
 }
@@ -166,7 +181,7 @@ fn finished_hat(page: Page) {
       pattern_lines(page, columns - hat_width - pattern_margin)
     })
 
-    ui.row(padding: (portrait_gap, 0), () => portrait(page.hat, hat_width - 2 * portrait_gap, ""))
+    ui.row(padding: (portrait_gap, 0), () => portrait(page.hat, hat_width - 2 * portrait_gap))
   }))
 }
 
