@@ -286,6 +286,12 @@ test "a number that names no hat is refused" {
   expect player.app.question is none and player.shows("5 hats in all")
 }
 
+test "a refusal goes away when the number is corrected" {
+  var player = in_small_catalog()
+  player.press("g40\r{backspace}")
+  expect not player.shows("No hat has that number")
+}
+
 test "a pasted number of thousands of digits is refused" {
   var player = in_small_catalog()
   player.press("g\x1b[200~{"9".repeat(5010)}\x1b[201~\r")
