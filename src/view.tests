@@ -292,6 +292,29 @@ test "a refusal goes away when the number is corrected" {
   expect not player.shows("No hat has that number")
 }
 
+table Edit | keys: Str {
+  three    | "3"
+  seven    | "7"
+  erase    | "\x7f"
+  clear    | "\x15"
+  paste    | "\x1b[200~2\x1b[201~"
+  enter    | "\r"
+}
+
+test "the dialog only says that there's no hat while that's true of what's typed" (
+  edits: List<Edit>,
+) {
+  var player = in_small_catalog()
+  player.press("g")
+  for step in edits {
+    player.press(step.keys)
+    question = player.app.question else return
+    has_hat = question.typed.to_int() is some(number) and 1 <= number <= 5
+    if has_hat { expect not player.shows("No hat has that number") }
+    if step is :enter { expect player.shows("No hat has that number") }
+  }
+}
+
 test "a pasted number of thousands of digits is refused" {
   var player = in_small_catalog()
   player.press("g\x1b[200~{"9".repeat(5010)}\x1b[201~\r")
