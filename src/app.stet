@@ -8,8 +8,8 @@ pub type Stage = entering(Setup) | browsing(Browser)
 
 pub data App { stage: Stage, question: Question? = none }
 
-// What's in the dialog that asks for a hat's number.
-pub data Question { typed: Text = "", was_refused: Bool = false }
+// What's in the dialog that asks for a hat's number, and the last answer that it refused.
+pub data Question { typed: Text = "", refused: Text? = none }
 
 pub fn App.new() -> App { App { stage: :entering(Setup.example()) } }
 

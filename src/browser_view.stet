@@ -43,10 +43,13 @@ pub fn ask_for_number(edit browser: Browser, edit question: Question) -> Bool {
     ui.text(numerals.span(browser.front().first, browser.front().last()), style: ui.theme().muted)
     if ui.text_input("typed", edit question.typed, placeholder: "its number") {
       is_done = numerals.parse(question.typed) is some(number) and browser.look_up(number)
-      question.was_refused = not is_done
+      if not is_done { question.refused = question.typed }
     }
 
-    if question.was_refused { ui.text("No hat has that number.", style: ui.theme().error) }
+    if question.refused == question.typed {
+      ui.text("No hat has that number.", style: ui.theme().error)
+    }
+
     if ui.is_pressed(:escape, help: "cancel") { is_done = true }
   })
 
