@@ -15,6 +15,25 @@ fn wait_for(terminal: net.Conn, edit screen: tui.Pane, text: Str) {
   }
 }
 
+// Types some keys at a finished hat, and returns how long the program takes to get through them.
+fn time_keys(terminal: net.Conn, edit screen: tui.Pane, keys: Str) -> Duration {
+  start = Clock.monotonic()
+  terminal.add("{keys}g".bytes)
+  wait_for(terminal, edit screen, "escape cancel")
+  taken = Clock.monotonic() - start
+  terminal.add("\x1b".bytes)
+  wait_for(terminal, edit screen, "quit and print")
+  taken
+}
+
+// A held arrow key mustn't search the catalog again each time that it repeats. The limit is in
+// searches and not in seconds, so that it suits any machine.
+fn check_turning(terminal: net.Conn, edit screen: tui.Pane, search: Str, arrows: Str) {
+  one_search = time_keys(terminal, edit screen, search)
+  turning = time_keys(terminal, edit screen, arrows)
+  if turning > one_search * 6 { panic("turning took {turning}, and a search {one_search}") }
+}
+
 fn main() {
   program = settings.program("PROGRAM") else panic("PROGRAM isn't set")
   options = exec.Start {
@@ -44,6 +63,8 @@ fn main() {
   wait_for(terminal, edit screen, "{count} hats in all")
   terminal.add("s".bytes)
   wait_for(terminal, edit screen, "Tastes: 40 rows")
+  check_turning(terminal, edit screen, "g1\r", right.repeat(14))
+  wait_for(terminal, edit screen, "Hat No. 15 ")
   terminal.add("g{count}\r".bytes)
   wait_for(terminal, edit screen, "Hat No. {count}")
   wait_for(terminal, edit screen, "Rows 39-40  ██ gray")
