@@ -63,6 +63,7 @@ fn main() {
   wait_for(terminal, edit screen, "{count} hats in all")
   terminal.add("s".bytes)
   wait_for(terminal, edit screen, "Tastes: 40 rows")
+  check_turning(terminal, edit screen, "s", left.repeat(20) + right.repeat(40))
   check_turning(terminal, edit screen, "g1\r", right.repeat(14))
   wait_for(terminal, edit screen, "Hat No. 15 ")
   terminal.add("g{count}\r".bytes)
