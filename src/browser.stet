@@ -4,6 +4,7 @@ import ./catalog { Page }
 import ./setup { Setup }
 import ./shelf { Sample }
 import ./surprise
+import ./tastes { max_hat_rows }
 
 // A page, which of its choices is highlighted, and some hats from under that one. Pages are shared,
 // since the view copies all of its state at every key.
@@ -16,12 +17,15 @@ pub type Browser {
   trail: List<Bookmark>,
   // A finished hat, which covers the trail until it's put away.
   pub readonly shown: Frozen<Page>? = none,
+  // The pages that led to the last number that was looked up. Neighboring hats share most of them.
+  route: List<Frozen<Page>> = [],
 } where trail.size > 0
   // Every hat here comes from the yarn and tastes on the form, which browsing doesn't change.
   claim every mark in @trail { @setup.makes(mark.page.hat) }
   claim every mark in @trail {
     every sample in mark.samples { @setup.makes(sample.page.hat) }
   }
+  claim every page in @route { @setup.makes(page.hat) }
   claim if @shown is some(page) { @setup.makes(page.hat) and page.hat.is_finished() }
   claim every method { @setup == old @setup }
   // The trail starts at the page that has every hat, and each of its pages has a highlighted
@@ -115,9 +119,21 @@ pub fn Browser.look_up(edit self, number: Integer) -> Bool {
   }
 
   claim identical(@trail, old @trail)
+  claim never panics except ["deep recursion"]
+  claim terminates
 
-  found = @front().find(number) else return false
-  @shown = Frozen.of(found)
+  if not @front().has(number) { return false }
+  @route.retain(page => page.has(number))
+  var page = @route.last() else @front()
+  while not page.hat.is_finished() {
+    invariant page.covers(number.value()) and @setup.makes(page.hat)
+    decreases max_hat_rows - page.hat.stripes.size
+
+    page = Frozen.of(page.toward(number))
+    @route.push(page)
+  }
+
+  @shown = page
   true
 }
 

@@ -15,7 +15,7 @@ fn wait_for(terminal: net.Conn, edit screen: tui.Pane, text: Str) {
   }
 }
 
-// Types some keys at a finished hat, and returns how long the program takes to get through them.
+// Types keys that end at a finished hat, and returns how long the program takes over them.
 fn time_keys(terminal: net.Conn, edit screen: tui.Pane, keys: Str) -> Duration {
   start = Clock.monotonic()
   terminal.add("{keys}g".bytes)
@@ -61,9 +61,8 @@ fn main() {
   // The yarn can't run out, so this is 16/15 of a(40), where a(n) = 15 (a(n - 1) + a(n - 2)).
   count = "1,269,733,275,515,666,547,980,210,852,956,090,393,066,406,250,000"
   wait_for(terminal, edit screen, "{count} hats in all")
-  terminal.add("s".bytes)
-  wait_for(terminal, edit screen, "Tastes: 40 rows")
   check_turning(terminal, edit screen, "s", left.repeat(20) + right.repeat(40))
+  wait_for(terminal, edit screen, "Tastes: 40 rows")
   check_turning(terminal, edit screen, "g1\r", right.repeat(14))
   wait_for(terminal, edit screen, "Hat No. 15 ")
   terminal.add("g{count}\r".bytes)
