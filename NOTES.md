@@ -5,6 +5,9 @@
 - **How are colors entered?** From a card of 16 named colors, so two balls of nearly the same blue count as one color unless one is entered as its neighbor on the card.
 - **Which tastes?** The thinnest stripe, the thickest stripe, even rows only, and using every color.
 - **Where does a surprise print its rows?** On the screen at once. Quitting while a finished hat is on the screen also prints them on the terminal, where they stay.
+- **Should Backspace stop at the front page?** It goes back a step, as far as the form, where it deletes a digit. So one press too many turns 16 rows of cream into 1, with no undo, and renumbers the hats. It could leave that last step to Esc and `y`.
+- **Should a number with misplaced commas be refused?** Commas are ignored, so 50,963,21,378, which has lost a digit, opens hat 5,096,321,378. Spaces between digits are refused.
+- **Should a pattern be saved to a file?** It's only printed on the terminal, and the program won't start if its output is redirected.
 
 ## Rules that must always hold
 1. No hat uses more of a color than my bag holds.
@@ -28,6 +31,7 @@
 - "Use every color" means every color that the bag has any of.
 - A count that's too long for its line is cut short to its name, as in "12.3 trillion", and is shown exactly when it's highlighted.
 - A preview's number is wrapped under its hat, and never cut off. If the catalog's last number wouldn't fit there, the previews have no numbers. Up to 33 digits fit at 80 by 24, and more on a taller screen.
+- "No hat has that number" is only shown under the text that was refused.
 - The stripe that finishes a hat doesn't count as chosen, so a surprise from there may end another way.
 - Going to a number, or turning from hat to hat, covers the whole catalog. It leaves the chosen stripes as they were, and the next surprise still begins with them.
 - Going back to the yarn forgets the chosen stripes.

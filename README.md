@@ -7,11 +7,12 @@ up, or ask for a surprise. The example bag makes 56,879,124,883 of them.
     stet build
     tmp/main
 
-It needs a color terminal of about 80 by 24. A wider one shows more hats at once.
+It needs a terminal of 80 by 24 with at least 256 colors. With 16, some yarns look the same, such as
+cream and yellow. A wider one shows more hats at once.
 
 | Screen | Keys |
 |-|-|
-| Yarn and tastes | ↑ ↓ move, and Tab changes lists. Type a color's rows, or change a value with ← →. `e` empties the bag. Enter opens the catalog. |
+| Yarn and tastes | ↑ ↓ move, and Tab changes lists. ← → change a value. In the bag's list, type a color's rows, Backspace deletes a digit, and `e` empties the bag. Enter opens the catalog. |
 | Choosing a stripe | ↑ ↓ move, and ← → go from color to color. Enter chooses the stripe. |
 | A finished hat | ← → turn to the hat before or after it, and ↑ ↓ scroll its rows. |
 | Anywhere in the catalog | `s` picks any hat that begins with the stripes you chose. `g` goes to a hat by its number. Esc or Backspace goes back a step, and `y` goes back to the yarn. |
@@ -21,7 +22,8 @@ its number depends on. Nothing is saved.
 
 The hats are counted color by color, and never listed (src/counting.stet explains how). An everyday
 bag answers at once. The slowest, with all 16 colors and 40 rows of very thin stripes, takes about
-half a second for a stripe and a few seconds for a surprise.
+half a second for a stripe, and a few seconds for a surprise, for a number or for the first turn from
+a hat. Keys wait until it's done, and so does Ctrl-C.
 
 ## How sure is it?
 A hat is *knittable* if it's as tall as you asked, follows your tastes and uses no more of a color
@@ -38,18 +40,21 @@ than the bag holds. src/designs.stet says so for the proofs, apart from the code
 - Opening a page or looking up a number always ends, and can't crash unless memory or stack runs out.
 - Every hat that's handed over to be drawn or printed comes from the yarn and tastes on the form, and
   nothing in the catalog changes those.
-- Choosing adds the highlighted stripe. A surprise begins with the stripes that you chose, and its
-  number is drawn from all of that page's numbers, whatever is highlighted.
+- Choosing adds the selected stripe. A surprise begins with the stripes that you chose. The draw is
+  given all of that page's numbers, whatever is selected, and you get the hat that it drew.
 
 The proofs stop at those hats and numbers, before they become text or a picture. They rely on what
 Stet's library claims of its big numbers.
 
 **Only tested:**
 - That the keys do what the table says, and that the form takes and shows what you type.
-- That counts and numbers are written correctly on the screen, in full or by name, and that the
-  pictures are right and the previews follow the highlighted stripe.
+- That counts and numbers are written correctly on the screen, in full or by name, and that nothing
+  is cut off at 80 by 24 or larger.
+- That the selected stripe is the highlighted one, that the pictures and swatches are right, and that
+  a preview is the hat whose number is under it.
 - That the printed rows read back as the hat, its number, and all of the yarn and tastes.
-- That the draw for a surprise is fair, so that every remaining hat is equally likely.
+- That the draw for a surprise can reach every remaining hat, and that each is equally likely.
+- That turning goes to the hat before or after, and doesn't search the whole catalog each time.
 - That numbers stay the same from one version to the next. The proofs take the card's order of colors
   as given, so tests pin that order and some numbered hats.
 
