@@ -375,6 +375,7 @@ fn Fillings.with_ball(self, ball: Ball, blocks: Blocks) -> Fillings {
     own,
   )
   for own_rows in ball.fewest..ball.most + 1 {
+    // The table keeps its shape, and has the fillings with fewer rows of the new color.
     invariant ways.size == @ways.size and has_room_for_cuts(ways, @tastes)
     invariant are_fillings(
       ways,
@@ -464,6 +465,7 @@ fn Fillings.add_placings(
     }
   }
 
+  // Later rows have no more cuts than this one, so the loops reached them all.
   prove every r in own_rows..ways.size { ways[r].size <= ways[own_rows].size }
 }
 
