@@ -145,6 +145,15 @@ test "going back retraces each step, as far as the bag" {
   expect player.shows("Rows of yarn in the bag") and player.app.setup().bag.rows_of(:white) == 4
 }
 
+test "Backspace stops at the front page, and only deletes a digit on the form" {
+  var player = after("{down}\r\rs{backspace.repeat(10)}")
+  expect player.shows("Choose the brim") and player.shows("56,879,124,883 hats in all")
+  player.press(escape)
+  expect player.shows("██ cream 16 ")
+  player.press(backspace)
+  expect player.shows("██ cream 1 ") and player.shows("1,015,682,454 hats")
+}
+
 test "left and right go from color to color" {
   var player = in_small_catalog()
   player.press("{right}{right}\r")
