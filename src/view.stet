@@ -17,6 +17,11 @@ pub fn show(edit app: App) {
   // Nothing in the catalog changes those.
   claim if (old app).stage is :browsing(_) { app.setup().is_like((old app).setup()) }
 
+  // Only Esc and y leave it, so no run of other keys can spill onto the form.
+  claim if (old app).stage is :browsing(_) and app.stage is :entering(_) {
+    ui.is_pressed(key: :escape) returned true or ui.is_pressed(key: :char('y')) returned true
+  }
+
   if edit app.stage is :browsing(browser) {
     browser_view.show(edit browser)
     if ui.is_pressed(:char('g'), help: "go to") { app.question = Question {} }

@@ -154,6 +154,23 @@ test "Backspace stops at the front page, and only deletes a digit on the form" {
   expect player.shows("██ cream 1 ") and player.shows("1,015,682,454 hats")
 }
 
+test "holding any key but Esc or y, anywhere in the catalog, never reaches the yarn" {
+  set_time_limit(120s)
+  var start = in_small_catalog()
+  start.press(each("", "\r", "\r\r", "s", "\rs", "g1", "\rsg1"))
+  for event in start.session.active_events() {
+    if event is :key(:escape | :char('y' | 'q'), _) { continue }
+
+    // That's enough presses to go back from the deepest page, and then some.
+    var player = copy start
+    for _ in 0..6 { player.session.send_event(event) }
+    player.press("")
+    expect player.app.setup().bag == start.app.setup().bag
+    expect player.app.setup().tastes == start.app.setup().tastes
+    expect player.app.stage is :browsing(_)
+  }
+}
+
 test "left and right go from color to color" {
   var player = in_small_catalog()
   player.press("{right}{right}\r")
