@@ -5,7 +5,6 @@
 - **How are colors entered?** From a card of 16 named colors, so two balls of nearly the same blue count as one color unless one is entered as its neighbor on the card.
 - **Which tastes?** The thinnest stripe, the thickest stripe, even rows only, and using every color.
 - **Where does a surprise print its rows?** On the screen at once. Quitting while a finished hat is on the screen also prints them on the terminal, where they stay.
-- **Should Backspace stop at the front page?** It goes back a step, as far as the form, where it deletes a digit. So one press too many turns 16 rows of cream into 1, with no undo, and renumbers the hats. It could leave that last step to Esc and `y`.
 - **Should a number with misplaced commas be refused?** Commas are ignored, so 50,963,21,378, which has lost a digit, opens hat 5,096,321,378. Spaces between digits are refused.
 - **Should a pattern be saved to a file?** It's only printed on the terminal, and the program won't start if its output is redirected.
 
@@ -20,6 +19,7 @@
 8. The printed rows give all the yarn and tastes that the hat's number depends on.
 9. Every count on the screen is right, however long it is.
 10. The hats on the screen, and the one that's printed, come from the yarn and tastes on the form.
+11. However many times I press Backspace in the catalog, my yarn and tastes stay as they were.
 
 ## Other rules
 - A hat is its rows from the brim to the crown. Stripes that touch have different colors, and a hat of one color is one stripe.

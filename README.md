@@ -15,7 +15,7 @@ cream and yellow. A wider one shows more hats at once.
 | Yarn and tastes | ↑ ↓ move, and Tab changes lists. ← → change a value. In the bag's list, type a color's rows, Backspace deletes a digit, and `e` empties the bag. Enter opens the catalog. |
 | Choosing a stripe | ↑ ↓ move, and ← → go from color to color. Enter chooses the stripe. |
 | A finished hat | ← → turn to the hat before or after it, and ↑ ↓ scroll its rows. |
-| Anywhere in the catalog | `s` picks any hat that begins with the stripes you chose. `g` goes to a hat by its number. Esc or Backspace goes back a step, and `y` goes back to the yarn. |
+| Anywhere in the catalog | `s` picks any hat that begins with the stripes you chose. `g` goes to a hat by its number. Esc or Backspace goes back a step. From the front page only Esc does, to the yarn. `y` goes there from any page. |
 
 `q` quits. If a finished hat is on the screen, its rows are printed, with the yarn and tastes that
 its number depends on. Nothing is saved.
@@ -39,7 +39,7 @@ than the bag holds. src/designs.stet says so for the proofs, apart from the code
   the hat that has it, and other numbers are refused.
 - Opening a page or looking up a number always ends, and can't crash unless memory or stack runs out.
 - Every hat that's handed over to be drawn or printed comes from the yarn and tastes on the form, and
-  nothing in the catalog changes those.
+  nothing in the catalog changes those. Only Esc and `y` lead from the catalog to the form.
 - Choosing adds the selected stripe. A surprise begins with the stripes that you chose. The draw is
   given all of that page's numbers, whatever is selected, and you get the hat that it drew.
 

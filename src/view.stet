@@ -30,7 +30,8 @@ pub fn show(edit app: App) {
       app.question = none
     }
 
-    if ui.is_pressed(:escape, help: "back") or ui.is_pressed(:backspace) { app.go_back() }
+    if ui.is_pressed(:backspace) { _ = browser.go_back() }
+    if ui.is_pressed(:escape, help: "back") { app.go_back() }
     if ui.is_pressed(:char('y'), help: "yarn") { app.close_catalog() }
   } else if edit app.stage is :entering(form) {
     ui.label("Every Possible Striped Hat", style: Style { bold: true }, align: :center)

@@ -141,7 +141,7 @@ test "going back retraces each step, as far as the bag" {
   expect player.shows("5 hats in all")
   player.press("\r")
   expect player.shows("No. 2")
-  player.press(backspace + backspace)
+  player.press(backspace + escape)
   expect player.shows("Rows of yarn in the bag") and player.app.setup().bag.rows_of(:white) == 4
 }
 
