@@ -304,6 +304,57 @@ test "a number finds its hat, wherever the knitter is" {
   expect player.shows("5 rows to go")
 }
 
+const not_a_number = "That isn't a hat number. Check its digits and commas."
+const no_such_hat = "No hat has that number."
+
+// The stripes in the pattern that's on the screen.
+fn Player.stripes(self) -> Text {
+  @screen.lines()
+    .filter_map(line => line.cut_text("██ ").1)
+    .filter(rest => rest.contains(" row"))
+    .map(rest => rest.words().list()[..2].join(" "))
+    .join(", ")
+}
+
+test "a friend's number finds her hat, with or without its commas and its words" {
+  typed = each(
+    "50,963,211,378",
+    "50963211378",
+    "No. 50,963,211,378",
+    "no.50963211378",
+    " Hat No. 50,963,211,378 ",
+  )
+  player = after("\rg{typed}\r")
+  expect player.shows("Hat No. 50,963,211,378 ") and player.app.question is none
+  expect player.stripes()
+    == "teal 2, pink 3, cream 4, yellow 3, cream 2, sky 3, teal 2, yellow 2, pink 2, cream 2, teal 3"
+}
+
+test "a damaged number is refused, and opens no hat" {
+  typed =
+    each("50,963,21,378", "1,2,3,4", "1234,567", ",234", "1,234,", "1 234", "+5", "-1", "No.", "")
+  player = after("\rg{typed}\r")
+  expect player.app.hat_to_print() is none and player.app.question?.typed == typed
+  expect player.shows(not_a_number) and not player.shows(no_such_hat)
+}
+
+test "a well-written number outside the catalog has no hat" {
+  player = after("\rg{each("0", "56,879,124,884", "No. 56879124884")}\r")
+  expect player.shows(no_such_hat) and not player.shows(not_a_number)
+}
+
+test "a damaged number can be mended" {
+  var player = after("\rg1,2345\r")
+  expect player.shows(not_a_number)
+  player.press(backspace)
+  expect not player.shows(not_a_number) and not player.shows(no_such_hat)
+  player.press("\r")
+  expect player.shows("Hat No. 1,234 ")
+  expect player.stripes()
+    == "cream 2, yellow 2, cream 2, yellow 2, cream 2, yellow 2, cream 2, pink 2, cream 2, teal 2, "
+      + "sky 2, pink 2, teal 4"
+}
+
 test "a number that names no hat is refused" {
   var player = in_small_catalog()
   player.press("g{each("", "0", "6", "-1", "q", "2.0", "9".repeat(80))}\r")
