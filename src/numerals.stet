@@ -59,6 +59,40 @@ test "a hat's number reads back as it was written" (bytes: [u8; 21]) {
   expect parse(exact(number)) == number
 }
 
+test "of all short runs of digits and commas, just the well-written ones are read" {
+  for size in 0..=12 {
+    for commas in 0..1 << size {
+      text =
+        List.filled_by(size, at => if (commas >> at) & 1 == 1 { "," } else { "{at % 10}" }).join("")
+      groups = text.split(',').map(group => group.size)
+      is_good = if groups.size == 1 {
+        size > 0
+      } else {
+        1 <= groups[0] <= 3 and groups[1..].all(digits => digits == 3)
+      }
+
+      expect parse(text)?.to_int() == if is_good { text.replace(",", "").to_int() } else { none }
+    }
+  }
+}
+
+test "a number may follow No. or Hat No., in any case of letters" (capitals: u8, spaces: [u8; 3]) {
+  words = each("", "no.", "hat no.").char_list()
+  var text = " ".repeat(spaces[0])
+  for at, letter in words {
+    text.add(if (capitals >> at) & 1 == 1 { "{letter}".upper_ascii() } else { "{letter}" })
+  }
+
+  text.add(" ".repeat(spaces[1]) + each("1234", "1,234") + " ".repeat(spaces[2]))
+  expect parse(text) == Integer.from_int(1234)
+}
+
+test "nothing else may come before, inside or after a number" {
+  stray = each("+", "-", ".", "_", "x", "٣", "5 5", "No", "Nos.", "Hat", "Hat 5", "No .", "No.No.")
+  text = each("1234", "1,234", "No. 1,234")
+  for at in 0..=text.size { expect parse("{text[..at]}{stray}{text[at..]}") is none }
+}
+
 test "numbers are written exactly, or by name" {
   expect hats(Integer.from_int(1)) == "1 hat" and hats(Integer.from_int(1200)) == "1,200 hats"
   expect in_words(Integer.from_int(999)) == "999"

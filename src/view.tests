@@ -3,6 +3,7 @@ import extra/tui
 import ./counting
 import ./fakes { EveryByte }
 import ./model
+import ./numerals
 import ./onlooker { Portrait }
 import ./setup { Setup }
 import ./tastes { HatRows, Tastes }
@@ -355,6 +356,15 @@ test "a damaged number can be mended" {
       + "sky 2, pink 2, teal 4"
 }
 
+test "a hat's printed title, typed back, finds that hat" (colors: Colors, hat_rows: HatRows) {
+  set_time_limit(120s)
+  var player = with_plenty(colors, Tastes { hat_rows }, (80, 24))
+  player.press("\rs")
+  page = player.app.hat_to_print() else panic("there's a surprise")
+  player.press("{backspace}g{pattern.lines(page.value)[0][0].text}\r")
+  expect player.app.hat_to_print()?.hat.rows() == page.hat.rows()
+}
+
 test "a number that names no hat is refused" {
   var player = in_small_catalog()
   player.press("g{each("", "0", "6", "-1", "q", "2.0", "9".repeat(80))}\r")
@@ -370,25 +380,38 @@ test "a refusal goes away when the number is corrected" {
 }
 
 table Edit | keys: Str {
+  zero     | "0"
   three    | "3"
   seven    | "7"
+  comma    | ","
+  group    | ",003"
   erase    | "\x7f"
   clear    | "\x15"
   paste    | "\x1b[200~2\x1b[201~"
   enter    | "\r"
 }
 
-test "the dialog only says that there's no hat while that's true of what's typed" (
-  edits: List<Edit>,
-) {
-  var player = in_small_catalog()
-  player.press("g")
+test "the dialog says why it refused a text, and only under that text" (edits: List<Edit>) {
+  var player = in_small_catalog(), refused: Text? = none
+  player.press("g2\rg")
   for step in edits {
+    typed = copy (player.app.question else panic("the dialog is open")).typed
     player.press(step.keys)
-    question = player.app.question else return
-    has_hat = question.typed.to_int() is some(number) and 1 <= number <= 5
-    if has_hat { expect not player.shows("No hat has that number") }
-    if step is :enter { expect player.shows("No hat has that number") }
+    if step is :enter {
+      if numerals.parse(typed)?.to_int() is some(number) and 1 <= number <= 5 {
+        expect player.app.question is none and player.shown_number() == number
+        return
+      }
+
+      refused = typed
+      expect player.app.question?.typed == typed
+    }
+
+    is_refused = player.app.question?.typed == refused
+    is_number = numerals.parse(refused else "") is not none
+    expect player.shows(no_such_hat) == (is_refused and is_number)
+    expect player.shows(not_a_number) == (is_refused and not is_number)
+    expect player.shown_number() == 2
   }
 }
 
@@ -469,7 +492,7 @@ test "going to a preview's number finds the hat in its picture" (moves: [u8; 2])
   expect previews.size == 4
   for preview in previews[1..] {
     expect preview.rows.starts_with(previews[0].rows)
-    player.press("g{preview.caption.trim_prefix("No. ")}\r")
+    player.press("g{preview.caption}\r")
     expect player.shows("Hat {preview.caption} ")
     expect player.app.hat_to_print()?.hat.rows() == preview.rows
     expect onlooker.portraits(player.frame) == [Portrait { rows: preview.rows }]
