@@ -5,7 +5,6 @@
 - **How are colors entered?** From a card of 16 named colors, so two balls of nearly the same blue count as one color unless one is entered as its neighbor on the card.
 - **Which tastes?** The thinnest stripe, the thickest stripe, even rows only, and using every color.
 - **Where does a surprise print its rows?** On the screen at once. Quitting while a finished hat is on the screen also prints them on the terminal, where they stay.
-- **Should a number with misplaced commas be refused?** Commas are ignored, so 50,963,21,378, which has lost a digit, opens hat 5,096,321,378. Spaces between digits are refused.
 - **Should a pattern be saved to a file?** It's only printed on the terminal, and the program won't start if its output is redirected.
 
 ## Rules that must always hold
@@ -20,6 +19,7 @@
 9. Every count on the screen is right, however long it is.
 10. The hats on the screen, and the one that's printed, come from the yarn and tastes on the form.
 11. However many times I press Backspace in the catalog, my yarn and tastes stay as they were.
+12. Every number that's shown or printed for a hat can be typed back on one line, just as it's written, to reach that hat. A number with a misplaced comma never opens a hat.
 
 ## Other rules
 - A hat is its rows from the brim to the crown. Stripes that touch have different colors, and a hat of one color is one stripe.
@@ -31,7 +31,8 @@
 - "Use every color" means every color that the bag has any of.
 - A count that's too long for its line is cut short to its name, as in "12.3 trillion", and is shown exactly when it's highlighted.
 - A preview's number is wrapped under its hat, and never cut off. If the catalog's last number wouldn't fit there, the previews have no numbers. Up to 33 digits fit at 80 by 24, and more on a taller screen.
-- "No hat has that number" is only shown under the text that was refused.
+- "Go to" refuses text that isn't a well-written number, or no text, with "That isn't a hat number. Check its digits and commas." A well-written number outside the catalog gets "No hat has that number." The dialog stays open with the text, the hat behind it doesn't change, and the message is only shown under the text that was refused.
+- A typed number's leading zeros are ignored, but count as digits in placing its commas.
 - The stripe that finishes a hat doesn't count as chosen, so a surprise from there may end another way.
 - Going to a number, or turning from hat to hat, covers the whole catalog. It leaves the chosen stripes as they were, and the next surprise still begins with them.
 - Going back to the yarn forgets the chosen stripes.

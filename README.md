@@ -20,6 +20,12 @@ cream and yellow. A wider one shows more hats at once.
 `q` quits. If a finished hat is on the screen, its rows are printed, with the yarn and tastes that
 its number depends on. Nothing is saved.
 
+Type or paste a hat's number on one line, as digits alone or with commas in their usual places. "No."
+or "Hat No." may come first, in any case of letters, and spaces after the dot or at either end are
+ignored. Anything else is refused, such as 50,963,21,378, which has lost a digit. But a slip that
+leaves a well-written number can't be noticed: a wrong digit, two that are swapped, or one that's
+dropped from a number without commas may open another hat.
+
 The hats are counted color by color, and never listed (src/counting.stet explains how). An everyday
 bag answers at once. The slowest, with all 16 colors and 40 rows of very thin stripes, takes about
 half a second for a stripe, and a few seconds for a surprise, for a number or for the first turn from
@@ -50,6 +56,8 @@ Stet's library claims of its big numbers.
 - That the keys do what the table says, and that the form takes and shows what you type.
 - That counts and numbers are written correctly on the screen, in full or by name, and that nothing
   is cut off at 80 by 24 or larger.
+- That a number can be typed back as it's shown or printed, that one with a misplaced comma opens no
+  hat, and that a refusal gives the right reason.
 - That the selected stripe is the highlighted one, that the pictures and swatches are right, and that
   a preview is the hat whose number is under it.
 - That the printed rows read back as the hat, its number, and all of the yarn and tastes.

@@ -47,13 +47,21 @@ pub fn ask_for_number(edit browser: Browser, edit question: Question) -> Bool {
     }
 
     if question.refused == question.typed {
-      ui.text("No hat has that number.", style: ui.theme().error)
+      ui.text(refusal(question.typed), style: ui.theme().error)
     }
 
     if ui.is_pressed(:escape, help: "cancel") { is_done = true }
   })
 
   is_done
+}
+
+fn refusal(typed: Str) -> Text {
+  if numerals.digits_of(typed) is none {
+    "That isn't a hat number. Check its digits and commas."
+  } else {
+    "No hat has that number."
+  }
 }
 
 fn choices(edit browser: Browser) {

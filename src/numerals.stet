@@ -49,9 +49,23 @@ test wrap {
   "1,024 hats", 5                => ["1,024", "hats"]
 }
 
-// Reads a number that's typed or pasted, with or without its commas. One with more than 5,000
-// digits is none, which does no harm, since no catalog has so many hats.
-pub fn parse(text: Str) -> Integer? { Integer.parse_decimal(text.trim().replace(",", "")) }
+// Returns the digits of a hat's number that's typed or pasted, or none if it isn't well written.
+// That's digits alone or with their usual commas, perhaps after "No." or "Hat No.".
+pub fn digits_of(text: Str) -> Text? {
+  lower = text.trim().lower_ascii()
+  written = (lower.strip_prefix("hat no.") else lower.trim_prefix("no.")).trim_start()
+  digits = written.replace(",", "")
+  if digits.is_empty() or not digits.bytes.all(c => c.is_digit()) { return none }
+  if written == digits or written == digits.with_commas() { digits } else { none }
+}
+
+// Reads a well-written number. One that has more than 5,000 digits after any leading zeros is none,
+// which does no harm, since no catalog has so many hats.
+pub fn parse(text: Str) -> Integer? {
+  digits = try digits_of(text)
+  first = digits.bytes.find_where(c => c != '0') else digits.size - 1
+  Integer.parse_decimal(digits[first..])
+}
 
 // 21 bytes hold the number of any hat.
 test "a hat's number reads back as it was written" (bytes: [u8; 21]) {

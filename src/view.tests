@@ -367,8 +367,17 @@ test "a hat's printed title, typed back, finds that hat" (colors: Colors, hat_ro
 
 test "a number that names no hat is refused" {
   var player = in_small_catalog()
-  player.press("g{each("", "0", "6", "-1", "q", "2.0", "9".repeat(80))}\r")
-  expect player.shows("No hat has that number") and player.app.hat_to_print() is none
+  (typed, message) = each(
+    ("", not_a_number),
+    ("0", no_such_hat),
+    ("6", no_such_hat),
+    ("-1", not_a_number),
+    ("q", not_a_number),
+    ("2.0", not_a_number),
+    ("9".repeat(80), no_such_hat),
+  )
+  player.press("g{typed}\r")
+  expect player.shows(message) and player.app.hat_to_print() is none
   player.press(escape)
   expect player.app.question is none and player.shows("5 hats in all")
 }
@@ -419,6 +428,12 @@ test "a pasted number of thousands of digits is refused" {
   var player = in_small_catalog()
   player.press("g\x1b[200~{"9".repeat(5010)}\x1b[201~\r")
   expect player.shows("No hat has that number")
+}
+
+test "leading zeros make no difference, however many there are" {
+  var player = in_small_catalog()
+  player.press("g\x1b[200~{each("0", "0,00", "0".repeat(5010))}4\x1b[201~\r")
+  expect player.shown_number() == 4
 }
 
 test "left and right turn from hat to hat, and stop at the ends" {
