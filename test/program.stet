@@ -1,0 +1,73 @@
+// Runs the built program, PROGRAM, on a terminal of its own, for the scripts beside this file.
+import exec
+import settings
+import tasks
+import extra/tui
+
+// `screen` is a terminal emulator, on which the program's output is played.
+pub type Program { child: exec.Child, screen: tui.Pane }
+
+// The yarn can't run out, so this is 16/15 of a(40), where a(n) = 15 (a(n - 1) + a(n - 2)).
+pub const slowest_count = "1,269,733,275,515,666,547,980,210,852,956,090,393,066,406,250,000"
+
+pub fn Program.start() -> Program {
+  path = settings.program("PROGRAM") else panic("PROGRAM isn't set")
+  options = exec.Start {
+    input: :terminal,
+    output: :terminal,
+    rows: 60,
+    columns: 200,
+    input_permit: exec.any_input(),
+  }
+
+  :started(child) = exec.start(path, options) else panic("it didn't start")
+  var program = Program { child, screen: tui.Pane.new(200, 60, 0) }
+  program.wait_for("56,879,124,883 hats")
+  program
+}
+
+pub fn Program.press(self, keys: Str) {
+  terminal = Exec.stream(@child, :input) else panic("it has no terminal")
+  terminal.add(keys.bytes)
+}
+
+// Waits for more output, and returns none if the program has ended.
+fn Program.next_output(self, limit: Duration) -> List<u8>? {
+  terminal = Exec.stream(@child, :input) else panic("it has no terminal")
+  tasks.limit_waits(limit, () => terminal.next())
+}
+
+pub fn Program.wait_for(edit self, text: Str) {
+  while not @screen.frame(0).text().contains(text) {
+    output = @next_output(60s) catch _ { none }
+    _ = @screen.push(output else panic("it didn't show {text}, but {@screen.frame(0).text()}"))
+  }
+}
+
+// Types keys that end at a finished hat, and returns how long the program takes over them.
+pub fn Program.time_keys(edit self, keys: Str) -> Duration {
+  start = Clock.monotonic()
+  @press("{keys}g")
+  @wait_for("escape cancel")
+  taken = Clock.monotonic() - start
+  @press("\x1b")
+  @wait_for("quit and print")
+  taken
+}
+
+// Goes from the example bag's catalog to the one that's slowest to count. Every color has 999 rows,
+// and the hat has 40, in stripes of 1 or 2.
+pub fn Program.open_slowest_catalog(edit self) {
+  (down, right, left) = ("\x1b[B", "\x1b[C", "\x1b[D")
+  @press("y\t{right.repeat(12)}{down}{left}{down}{left.repeat(6)}\t")
+  @press("{"999{down}".repeat(16)}\r")
+  @wait_for("{slowest_count} hats in all")
+}
+
+pub fn Program.expect_exit(self, code: Int) {
+  // Read to the end, since it can't end while the terminal's buffer is full.
+  while @next_output(60s) is not none {}
+  if not (exec.wait_for_end(@child) is :exited(actual) and actual == code) {
+    panic("it didn't exit with {code}")
+  }
+}
