@@ -1,5 +1,5 @@
 // Gives every byte in turn, so that 256 draws are exactly fair.
-pub data EveryByte { next: u8 = 0 }
+pub shared type EveryByte { pub next: u8 = 0 }
 
 pub EveryByte is Random {
   fn below(self, _n: Int) -> Int { panic("a surprise only asks for bytes") }

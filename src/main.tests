@@ -2,6 +2,7 @@
 import sockets { FakeSignals }
 import system { FakeEnv, FakeLog, FakeStdin, FakeStdout }
 import unix { FakeTerminal }
+import ./fakes { EveryByte }
 
 with Env = FakeEnv.new(),
   Log = FakeLog.new(),
@@ -55,6 +56,22 @@ test "what's printed has the yarn and tastes that were last on the form" {
 test "a hat that was put away isn't printed" {
   run_as_written()
   Stdin.after(1s, "\rs\x7fq")
+  expect main() == 0 and printed() == ""
+}
+
+test "thirty presses of s at once are one surprise" with Random = EveryByte {} {
+  run_as_written()
+  Stdin.after(1s, "\r\r{"s".repeat(30)}q")
+  expect main() == 0 and printed().count("Hat No. ") == 1
+  expect printed().contains("Rows 1-2    ██ cream  2 rows")
+
+  // This is the first draw, 0x1_0101_0101, from the 7,974,489,193 hats that begin that way.
+  expect printed().starts_with("Hat No. 4,311,810,306\n")
+}
+
+test "a key after a pile of presses acts on the hat that they picked" {
+  run_as_written()
+  Stdin.after(1s, "\r\rss\x7fq")
   expect main() == 0 and printed() == ""
 }
 

@@ -479,6 +479,13 @@ test "the previews follow the highlighted stripe, and then the screen rests" {
   expect player.shows("With this stripe No. 4")
 }
 
+test "no hat turns up after a surprise is put away" {
+  var player = after("\r\rss{backspace}")
+  while player.session.next_timeout() is not none { player.wait(1) }
+  player.wait(100)
+  expect player.shows("Choose stripe 2, 26 rows to go") and player.app.hat_to_print() is none
+}
+
 fn rows_of(stripes: [(Color, Int)]) -> List<Color> {
   stripes.flat_map(((color, rows)) => List.filled(rows, color))
 }
