@@ -38,7 +38,9 @@ fn Player.on_form(bag: Bag, tastes: Tastes, size: (Int, Int)) -> Player {
   player
 }
 
+// The keys arrive together, as if they'd piled up, and a moment after any before them.
 fn Player.press(edit self, keys: Str) {
+  @session.advance(1us)
   @session.send_keys(keys)
   @frame = @session.render((edit provider) => with ui.View = edit provider { show(edit @app) })
   @screen = @frame.text()
@@ -625,3 +627,44 @@ test "a surprise keeps the chosen stripes after a look at another hat" {
   player.press("{down}\rg4\r{right}s")
   expect player.shown_number() == 2
 }
+
+table Stroke | keys: Str {
+  ctrl_s     | "\x13"
+  enter      | "\r"
+  erase      | "\x7f"
+  down       | "\x1b[B"
+  right      | "\x1b[C"
+  go_to      | "g2\r"
+  yarn       | "y\r"
+}
+
+// Returns the screen that these piles of keys lead to, and how many draws they took.
+fn outcome_of(piles: [Text]) -> (Text, u8) {
+  with Random = EveryByte {} {
+    var player = after("e2{down}6\t{left.repeat(20)}{down}{left}\r")
+    for pile in piles { player.press(pile) }
+    (player.screen, Random.next)
+  }
+}
+
+test "keys that pile up do what they would one by one, but a run of s is one press" (
+  steps: List<(Stroke, u8)>,
+) {
+  set_time_limit(120s)
+  var pile = "sss", one_by_one: List<Text> = ["s"]
+  for (stroke, draw) in steps {
+    presses = draw % 4
+    pile.add(stroke.keys + "s".repeat(presses))
+    one_by_one.push(stroke.keys)
+    if presses > 0 { one_by_one.push("s") }
+  }
+
+  expect outcome_of([pile]) == outcome_of(one_by_one)
+}
+
+test "each pile of a held s brings a new hat" {
+  expect outcome_of(["sss", "ss", "s"]) == outcome_of(["s", "s", "s"])
+  expect outcome_of(["s", "s", "s"]).1 == 3
+}
+
+test "in the dialog, every s is typed" { expect after("\rsgsss").app.question?.typed == "sss" }

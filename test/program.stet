@@ -44,6 +44,19 @@ pub fn Program.wait_for(edit self, text: Str) {
   }
 }
 
+// Repeats a key thirty times a second, as a keyboard does. Returns how many screens were seen.
+pub fn Program.hold(edit self, key: Str, seconds: Int) -> Int {
+  var screens = Set<Text>()
+  for _ in 0..30 * seconds {
+    @press(key)
+    _ = tasks.sleep(33ms)
+    while (@next_output(1ms) catch _ { none }) is some(output) { _ = @screen.push(output) }
+    screens.add(@screen.frame(0).text())
+  }
+
+  screens.size
+}
+
 // Types keys that end at a finished hat, and returns how long the program takes over them.
 pub fn Program.time_keys(edit self, keys: Str) -> Duration {
   start = Clock.monotonic()
