@@ -20,6 +20,7 @@
 10. The hats on the screen, and the one that's printed, come from the yarn and tastes on the form.
 11. However many times I press Backspace in the catalog, my yarn and tastes stay as they were.
 12. Every number that's shown or printed for a hat can be typed back on one line, just as it's written, to reach that hat. A number with a misplaced comma never opens a hat.
+13. Holding `s` for longer doesn't make me wait longer after I let go.
 
 ## Other rules
 - A hat is its rows from the brim to the crown. Stripes that touch have different colors, and a hat of one color is one stripe.
@@ -36,3 +37,4 @@
 - The stripe that finishes a hat doesn't count as chosen, so a surprise from there may end another way.
 - Going to a number, or turning from hat to hat, covers the whole catalog. It leaves the chosen stripes as they were, and the next surprise still begins with them.
 - Going back to the yarn forgets the chosen stripes.
+- Presses of `s` that pile up, one straight after another, count as one, except as text in the dialog. No other key is lost or taken out of order, and a key after `s` acts on the hat that it picked.

@@ -29,7 +29,8 @@ dropped from a number without commas may open another hat.
 The hats are counted color by color, and never listed (src/counting.stet explains how). An everyday
 bag answers at once. The slowest, with all 16 colors and 40 rows of very thin stripes, takes about
 half a second for a stripe, and a few seconds for a surprise, for a number or for the first turn from
-a hat. Keys wait until it's done, and so does Ctrl-C.
+a hat. Keys wait until it's done, and so does Ctrl-C. Hold `s` to watch hats go by. Presses that
+pile up count as one, so the program is ready within about two surprises after you let go.
 
 ## How sure is it?
 A hat is *knittable* if it's as tall as you asked, follows your tastes and uses no more of a color
@@ -63,6 +64,7 @@ Stet's library claims of its big numbers.
 - That the printed rows read back as the hat, its number, and all of the yarn and tastes.
 - That the draw for a surprise can reach every remaining hat, and that each is equally likely.
 - That turning goes to the hat before or after, and doesn't search the whole catalog each time.
+- That a pile of `s` is one surprise, that other keys keep their order, and the wait after a held `s`.
 - That numbers stay the same from one version to the next. The proofs take the card's order of colors
   as given, so tests pin that order and some numbered hats.
 

@@ -2,11 +2,12 @@
 import ./browser { Browser }
 import ./catalog { Page }
 import ./setup { Setup }
+import ./typeahead { Typeahead }
 
 // A browser holds the form while it's open, so the yarn and tastes can't change under a catalog.
 pub type Stage = entering(Setup) | browsing(Browser)
 
-pub data App { stage: Stage, question: Question? = none }
+pub data App { stage: Stage, question: Question? = none, typeahead: Typeahead = Typeahead.new() }
 
 // What's in the dialog that asks for a hat's number, and the last answer that it refused.
 pub data Question { typed: Text = "", refused: Text? = none }

@@ -22,6 +22,7 @@ pub fn show(edit app: App) {
     ui.is_pressed(key: :escape) returned true or ui.is_pressed(key: :char('y')) returned true
   }
 
+  drop_stray_keys(edit app)
   if edit app.stage is :browsing(browser) {
     browser_view.show(edit browser)
     if ui.is_pressed(:char('g'), help: "go to") { app.question = Question {} }
@@ -42,4 +43,15 @@ pub fn show(edit app: App) {
   quit_help = if app.hat_to_print() is none { "quit" } else { "quit and print" }
   if ui.is_pressed(:char('q'), help: quit_help) { ui.quit() }
   ui.key_help()
+}
+
+fn drop_stray_keys(edit app: App) {
+  now = ui.elapsed()
+  ui.intercept_keys(event => {
+    match (app.typeahead.note(event, now), event) {
+      // A held s repeats faster than a surprise is found, so the presses that pile up count as one.
+      (some(:char('s')), :key(:char('s'), :plain)) => app.question is none
+      else => false
+    }
+  })
 }

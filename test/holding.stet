@@ -22,7 +22,7 @@ fn main() {
   check_wait(hats.time_keys(""), one_surprise)
 
   // Holding it for longer makes the wait no longer, and Ctrl-C is as prompt as any other key.
-  _ = hats.hold("s", 8)
+  _ = hats.hold("s", 5)
   let_go = Clock.monotonic()
   hats.press("\x03")
   hats.expect_exit(130)

@@ -50,7 +50,10 @@ pub fn Program.hold(edit self, key: Str, seconds: Int) -> Int {
   for _ in 0..30 * seconds {
     @press(key)
     _ = tasks.sleep(33ms)
-    while (@next_output(1ms) catch _ { none }) is some(output) { _ = @screen.push(output) }
+    var output = List<u8>()
+    while (@next_output(1ms) catch _ { none }) is some(more) { output.append(more) }
+    if output.is_empty() { continue }
+    _ = @screen.push(output)
     screens.add(@screen.frame(0).text())
   }
 
