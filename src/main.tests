@@ -75,6 +75,13 @@ test "a key after a pile of presses acts on the hat that they picked" {
   expect main() == 0 and printed() == ""
 }
 
+test "Esc and the next key aren't lost when they pile up behind a surprise" {
+  run_as_written()
+  Stdin.after(1s, "\rss\x1bq")
+  Stdin.after(2s, "\x03")
+  expect main() == 0 and printed() == ""
+}
+
 test "Ctrl-C isn't a success" {
   run_as_written()
   Stdin.after(1s, "\x03")
