@@ -82,6 +82,35 @@ test "Esc and the next key aren't lost when they pile up behind a surprise" {
   expect main() == 0 and printed() == ""
 }
 
+test "each of the catalog's keys works straight after Esc" {
+  run_as_written()
+
+  // Esc puts the surprise away, which leaves the page of hats that begin with 2 rows of cream.
+  (keys, code, expected) = each(
+    ("g7\rq", 0, "Hat No. 7\n"),
+    ("\rsq", 0, "Rows 3-4    ██ yellow"),
+    ("\x1b[B\rsq", 0, "Rows 3-5    ██ yellow"),
+    ("\x7f\x1b[B\rsq", 0, "Rows 1-3    ██ cream"),
+    ("\x1b\x1b[B\rsq", 0, "Rows 1-3    ██ cream"),
+    ("y7\rsq", 0, " of 7, cream"),
+    ("\x03q", 130, ""),
+  )
+  Stdin.after(1s, "\r\rss\x1b{keys}")
+  Stdin.after(2s, "\x03")
+  expect main() == code and printed().contains(expected)
+}
+
+test "a key that's pressed with Alt never changes the yarn" {
+  run_as_written()
+  place = each("", "\r", "\r\r", "\rg")
+  key = each("\x7f", "e", "0", "9", "\x1b[C", "\x1b[D")
+  Stdin.after(1s, "\x1b[B{place}")
+  Stdin.after(2s, "\x1b{key}".repeat(4))
+  Stdin.after(3s, "\x1b")
+  Stdin.after(4s, "y\rsq")
+  expect main() == 0 and printed().contains(" of 16, yellow ")
+}
+
 test "Ctrl-C isn't a success" {
   run_as_written()
   Stdin.after(1s, "\x03")
