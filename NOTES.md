@@ -38,3 +38,4 @@
 - Going to a number, or turning from hat to hat, covers the whole catalog. It leaves the chosen stripes as they were, and the next surprise still begins with them.
 - Going back to the yarn forgets the chosen stripes.
 - Presses of `s` that pile up, one straight after another, count as one, except as text in the dialog. No other key is lost or taken out of order, and a key after `s` acts on the hat that it picked.
+- A terminal sends Alt and a key just as it sends an Esc and a key that piled up, so both are read as Esc and then the key, even in the dialog. But on the form, a key that would change a value is ignored if it arrives together with Esc, so that Alt-Backspace in the catalog can't reach the yarn.

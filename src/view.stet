@@ -51,6 +51,10 @@ fn drop_stray_keys(edit app: App) {
     match (app.typeahead.note(event, now), event) {
       // A held s repeats faster than a surprise is found, so the presses that pile up count as one.
       (some(:char('s')), :key(:char('s'), :plain)) => app.question is none
+
+      // This may be Alt and a key. One press mustn't both leave the catalog and change the yarn.
+      (some(:escape), :key(:backspace | :left | :right | :char('0'..='9' | 'e'), _)) =>
+        app.stage is :entering(_)
       else => false
     }
   })

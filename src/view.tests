@@ -41,7 +41,7 @@ fn Player.on_form(bag: Bag, tastes: Tastes, size: (Int, Int)) -> Player {
 // The keys arrive together, as if they'd piled up, and a moment after any before them.
 fn Player.press(edit self, keys: Str) {
   @session.advance(1us)
-  @session.send_keys(keys)
+  @session.send_keys(keys, uses_alt: false)
   @frame = @session.render((edit provider) => with ui.View = edit provider { show(edit @app) })
   @screen = @frame.text()
 }
