@@ -1,12 +1,5 @@
 # Notes
 
-## Open questions about the spec
-- **How small is a small hat?** The knitter chooses, from 8 to 40 rows. A newborn's hat takes about 40.
-- **How are colors entered?** From a card of 16 named colors, so two balls of nearly the same blue count as one color unless one is entered as its neighbor on the card.
-- **Which tastes?** The thinnest stripe, the thickest stripe, even rows only, and using every color.
-- **Where does a surprise print its rows?** On the screen at once. Quitting while a finished hat is on the screen also prints them on the terminal, where they stay.
-- **Should a pattern be saved to a file?** It's only printed on the terminal, and the program won't start if its output is redirected.
-
 ## Rules that must always hold
 1. No hat uses more of a color than my bag holds.
 2. Every hat is as tall as I asked, and follows my tastes.
@@ -23,6 +16,10 @@
 13. Holding `s` for longer doesn't make me wait longer after I let go.
 
 ## Other rules
+- A hat has from 8 to 40 rows, as the knitter chooses.
+- Colors come from a card of 16, so two balls of nearly the same blue count as one color unless one is entered as its neighbor on the card.
+- The four tastes are the thinnest stripe, the thickest stripe, even stripes only, and using every color.
+- A finished hat's pattern is shown on the screen at once, and printed on quitting. It isn't saved to a file, and the program won't start if its output is redirected.
 - A hat is its rows from the brim to the crown. Stripes that touch have different colors, and a hat of one color is one stripe.
 - Every row takes the same amount of yarn, even where the crown narrows.
 - Hats are numbered from 1, by their first stripe, then their second and so on. Stripes are in the card's order of colors, and then from thin to thick.
