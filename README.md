@@ -24,7 +24,7 @@ Type or paste a hat's number on one line, as digits alone or with commas in thei
 or "Hat No." may come first, in any case of letters, and spaces after the dot or at either end are
 ignored. Anything else is refused, such as 50,963,21,378, which has lost a digit. But a slip that
 leaves a well-written number can't be noticed: a wrong digit, two that are swapped, or one that's
-dropped from a number without commas may open another hat.
+dropped from the first group, or from a number without commas, may open another hat.
 
 The hats are counted color by color, and never listed (src/counting.stet explains how). An everyday
 bag answers at once. The slowest, with all 16 colors and 40 rows of very thin stripes, takes about

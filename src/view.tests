@@ -358,13 +358,24 @@ test "a damaged number can be mended" {
       + "sky 2, pink 2, teal 4"
 }
 
-test "a hat's printed title, typed back, finds that hat" (colors: Colors, hat_rows: HatRows) {
-  set_time_limit(120s)
+fn expect_title_to_find_its_hat(colors: Colors, hat_rows: HatRows) {
   var player = with_plenty(colors, Tastes { hat_rows }, (80, 24))
   player.press("\rs")
   page = player.app.hat_to_print() else panic("there's a surprise")
   player.press("{backspace}g{pattern.lines(page.value)[0][0].text}\r")
   expect player.app.hat_to_print()?.hat.rows() == page.hat.rows()
+}
+
+type FewColors = Int where 2 <= it <= 4
+
+test "a hat's printed title, typed back, finds that hat" (colors: FewColors, hat_rows: HatRows) {
+  set_time_limit(120s)
+  expect_title_to_find_its_hat(colors, hat_rows)
+}
+
+test "a title from the largest catalog, which is wider than the dialog, finds its hat" {
+  set_time_limit(120s)
+  expect_title_to_find_its_hat(16, 40)
 }
 
 test "a number that names no hat is refused" {
