@@ -10,10 +10,13 @@
 7. A number that I wrote down keeps naming its hat, in later versions too.
 8. The printed rows give all the yarn and tastes that the hat's number depends on.
 9. Every count on the screen is right, however long it is.
-10. The hats on the screen, and the one that's printed, come from the yarn and tastes on the form.
-11. However many times I press Backspace in the catalog, my yarn and tastes stay as they were.
+10. The hats in the catalog, on the screen or printed, come from the yarn and tastes on the form. A kept hat comes from those that were on it when I kept it.
+11. However many times I press Backspace in the catalog or the batch, my yarn and tastes stay as they were.
 12. Every number that's shown or printed for a hat can be typed back on one line, just as it's written, to reach that hat. A number with a misplaced comma never opens a hat.
 13. Holding `s` for longer doesn't make me wait longer after I let go.
+14. Keeping and putting back never make or lose yarn: for each color, the rows in the bag plus those in the batch stay the same.
+15. Whatever I do later, a kept hat's number names it, with the yarn and tastes printed under it.
+16. Outside the form, only `k` and `x` change the yarn, and nothing changes the tastes. Changing the form leaves the batch alone.
 
 ## Other rules
 - A hat has from 8 to 40 rows, as the knitter chooses.
@@ -33,6 +36,14 @@
 - A typed number's leading zeros are ignored, but count as digits in placing its commas.
 - The stripe that finishes a hat doesn't count as chosen, so a surprise from there may end another way.
 - Going to a number, or turning from hat to hat, covers the whole catalog. It leaves the chosen stripes as they were, and the next surprise still begins with them.
-- Going back to the yarn forgets the chosen stripes.
+- Going back to the yarn forgets the chosen stripes, and so does keeping a hat or putting one back.
+- After `k`, the catalog is the smaller bag's, just as if it had been typed, so "Use every color" means those still left. If that bag makes no hat, the batch opens.
+- A finished hat says how many rows and hats keeping it would leave. In a catalog that's slow to count, the hat and the rows are shown first, and the count follows once the hat has stayed for a tenth of a second.
+- A hat is "Already in the batch." if a kept hat has the same stripes, whatever its number. It can still be kept.
+- The batch opens with its last hat selected, and after `x` the next is, or else the last. Its list has each hat's place, height and number, but leaves out a number that doesn't fit. The pattern always has it.
+- An empty batch still says what's left in the bag, and whether that makes no hat.
+- `x` changes nothing if a color would pass 999 rows, and names the first such color on the card. The message stays until another hat is selected or the batch is closed.
+- Esc from the batch returns to the screen as it was left. If the yarn has changed, a catalog starts at its front page, or gives way to the form if it has no hat by then. A batch that `k` opened counts as opened from the catalog.
+- With any hats kept, `q` prints them and what's left in the bag. A finished hat that's showing in the catalog follows under "Not in the batch:", even if it has a twin there. One that the batch covers isn't showing.
 - Presses of `s` that pile up, one straight after another, count as one, except as text in the dialog. No other key is lost or taken out of order, and a key after `s` acts on the hat that it picked.
-- A terminal sends Alt and a key just as it sends an Esc and a key that piled up, so both are read as Esc and then the key, even in the dialog. But on the form, a key that would change a value is ignored if it arrives together with Esc, so that Alt-Backspace in the catalog can't reach the yarn.
+- A terminal sends Alt and a key just as it sends an Esc and a key that piled up, so both are read as Esc and then the key, even in the dialog. But on the form, a key that would change a value is ignored if it arrives together with Esc, so that Alt-Backspace in the catalog or the batch can't reach the yarn.
