@@ -6,6 +6,7 @@ import ./app { Question }
 import ./browser { Browser }
 import ./catalog { Page }
 import ./counting { Tally }
+import ./footer
 import ./hat { Hat }
 import ./numerals
 import ./pattern
@@ -28,7 +29,7 @@ pub fn show(edit browser: Browser) {
   if browser.shown is some(finished) {
     finished_hat(finished.value)
     if ui.is_pressed(:left) { browser.turn(-1) }
-    if ui.is_pressed(:right, help: "next") { browser.turn(1) }
+    if ui.is_pressed(:right) { browser.turn(1) }
   } else {
     choices(edit browser)
   }
@@ -50,6 +51,7 @@ pub fn ask_for_number(edit browser: Browser, edit question: Question) -> Bool {
       ui.text(refusal(question.typed), style: ui.theme().error)
     }
 
+    footer.keys([("← →", "move"), ("backspace", "delete"), ("enter", "go")])
     if ui.is_pressed(:escape, help: "cancel") { is_done = true }
   })
 
@@ -67,10 +69,15 @@ fn refusal(typed: Str) -> Text {
 fn choices(edit browser: Browser) {
   ui.with_size((columns, rows) => ui.row(height: :fill, () => {
     width = list_width(browser.front().value, columns)
-    ui.panel(page_title(browser.page().value), width: :fixed(width), () => {
-      page_summary(browser.page().value, width - border)
-      ui.separator()
-      choice_list(edit browser, width)
+    ui.column(width: :fixed(width), () => {
+      ui.panel(page_title(browser.page().value), () => {
+        page_summary(browser.page().value, width - border)
+        ui.separator()
+        choice_list(edit browser, width)
+      })
+
+      // This isn't under the previews, whose numbers need every line.
+      footer.keys([("↑ ↓", "move"), ("← →", "color"), ("backspace", "back")])
     })
 
     previews(edit browser, columns - width, rows)
@@ -194,6 +201,8 @@ fn finished_hat(page: Page) {
 
     ui.row(padding: (portrait_gap, 0), () => portrait(page.hat, hat_width - 2 * portrait_gap))
   }))
+
+  footer.keys([("↑ ↓", "scroll"), ("← →", "turn"), ("backspace", "back")])
 }
 
 fn pattern_lines(page: Page, width: Int) {

@@ -2,6 +2,7 @@
 import big
 import extra/term_ui as ui
 import extra/tui { Run, Style }
+import ./footer
 import ./numerals
 import ./picture
 import ./setup { Setup, Taste }
@@ -23,6 +24,8 @@ pub fn show(edit form: Setup) {
       )
     })
   })
+
+  footer.keys([("↑ ↓", "move"), ("← →", "change"), ("backspace", "delete a digit")])
 }
 
 fn bag_list(edit form: Setup) {

@@ -108,7 +108,7 @@ test "the form shows the yarn and tastes that it holds" {
 }
 
 test "each swatch is the color that's named beside it" {
-  (keys, count) = each(("", 16), ("\r", 18), ("\rg1\r", 14))
+  (keys, count) = each(("", 16), ("\r", 17), ("\rg1\r", 14))
   swatches = onlooker.swatches(after(keys).frame)
   expect swatches.size == count
   for (color, name) in swatches { expect color == Color.from_name(name) }
@@ -587,6 +587,24 @@ test "nothing is cut off, on any screen of at least 80 by 24" (
 test "nothing is cut off in the tallest hats, however long their numbers are" {
   set_time_limit(120s)
   expect_nothing_cut_off(each(6, 7, 16), 40, each((80, 24), (80, 26)), 15)
+}
+
+test "each screen names its keys" {
+  (keys, named) = each(
+    ("", "↑ ↓ move|← → change|backspace delete|Tab moves|e empty|enter browse|q quit"),
+    (
+      "\r",
+      "↑ ↓ move|← → color|backspace back|enter choose|s surprise|g go|escape back|y yarn|q quit",
+    ),
+    (
+      "\rs",
+      "↑ ↓ scroll|← → turn|backspace back|s surprise|g go|escape back|y yarn|q quit and print",
+    ),
+    ("\rg", "← → move|backspace delete|enter go|escape cancel"),
+  )
+  player = after(keys)
+  for help in named.split('|') { expect player.shows(help) }
+  expect not player.shows("…")
 }
 
 test "a screen of any size can be drawn" (columns: u8, rows: u8) {
