@@ -17,6 +17,8 @@ pub type Browser {
   trail: List<Bookmark>,
   // A finished hat, which covers the trail until it's put away.
   pub readonly shown: Frozen<Page>? = none,
+  // The form as it would be if that hat were kept, once that's been counted.
+  pub readonly leftover: Setup? = none,
   // The pages that led to the last number that was looked up. Neighboring hats share most of them.
   route: List<Frozen<Page>> = [],
 } where trail.size > 0
@@ -27,6 +29,7 @@ pub type Browser {
   }
   claim every page in @route { @setup.makes(page.hat) }
   claim if @shown is some(page) { @setup.makes(page.hat) and page.hat.is_finished() }
+  claim if @leftover is some(left) { @shown is some(page) and left.is_left_of(@setup, page.hat) }
   claim every method { @setup == old @setup }
   // The trail starts at the page that has every hat, and each of its pages has a highlighted
   // choice.
@@ -93,7 +96,11 @@ pub fn Browser.choose(edit self) {
     and opened.hat.stripes == was.page().hat.stripes + [was.page().choices[was.selected()].stripe]
 
   next = Frozen.of(@page().open(@selected()))
-  if next.hat.is_finished() { @shown = next } else { @trail.push(Bookmark { page: next }) }
+  if next.hat.is_finished() {
+    (@shown, @leftover) = (next, none)
+  } else {
+    @trail.push(Bookmark { page: next })
+  }
 }
 
 // Shows any hat that begins with the stripes that were chosen.
@@ -105,7 +112,7 @@ pub fn Browser.surprise(edit self) {
   claim before surprise.pick(from) { from == (old self).page().value }
   claim last surprise.pick returned picked and @shown is some(found) and found.value == picked
 
-  @shown = Frozen.of(surprise.pick(@page().value))
+  (@shown, @leftover) = (Frozen.of(surprise.pick(@page().value)), none)
 }
 
 // Shows the hat that has this number, even if it doesn't begin with the chosen stripes. Returns
@@ -133,7 +140,7 @@ pub fn Browser.look_up(edit self, number: Integer) -> Bool {
     @route.push(page)
   }
 
-  @shown = page
+  (@shown, @leftover) = (page, none)
   true
 }
 
@@ -142,10 +149,14 @@ pub fn Browser.turn(edit self, step: Int) {
   if @shown is some(page) { _ = @look_up(page.first.add_int(step)) }
 }
 
+pub fn Browser.count_leftover(edit self) {
+  if @shown is some(page) { @leftover = @setup.without(page.hat) }
+}
+
 // Puts a finished hat away, or else unpicks a stripe. Returns false if there's neither.
 pub fn Browser.go_back(edit self) -> Bool {
   if @shown is not none {
-    @shown = none
+    (@shown, @leftover) = (none, none)
   } else if @trail.size > 1 {
     _ = @trail.pop()
   } else {

@@ -28,6 +28,8 @@ const knitting_beat = 30ms
 pub fn show(edit browser: Browser) {
   if browser.shown is some(finished) {
     finished_hat(finished.value)
+    leftover_note(edit browser)
+    footer.keys([("↑ ↓", "scroll"), ("← →", "turn"), ("backspace", "back")])
     if ui.is_pressed(:left) { browser.turn(-1) }
     if ui.is_pressed(:right) { browser.turn(1) }
   } else {
@@ -201,8 +203,18 @@ fn finished_hat(page: Page) {
 
     ui.row(padding: (portrait_gap, 0), () => portrait(page.hat, hat_width - 2 * portrait_gap))
   }))
+}
 
-  footer.keys([("↑ ↓", "scroll"), ("← →", "turn"), ("backspace", "back")])
+fn leftover_note(edit browser: Browser) {
+  if browser.leftover is none { browser.count_leftover() }
+  left = browser.leftover else return
+  start = "Keeping it leaves {left.bag.total_rows().with_noun("row", "rows")}"
+  ui.with_size(height: :fixed(1), (columns, _) => {
+    hats = if left.count.is_zero() { "no hat" } else { numerals.hats(left.count) }
+    in_full = "{start}, and {hats} to choose from."
+    by_name = "{start}, and {numerals.in_words(left.count)} hats to choose from."
+    ui.label(if in_full.size <= columns { in_full } else { by_name })
+  })
 }
 
 fn pattern_lines(page: Page, width: Int) {

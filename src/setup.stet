@@ -2,7 +2,7 @@
 import big { Integer }
 import ./counting
 import ./designs { hats_from }
-import ./hat { Hat }
+import ./hat { Hat, rows_in }
 import ./tastes { HatRows, StripeRows, Tastes }
 import ./yarn { Bag, BallRows, Color }
 
@@ -32,6 +32,13 @@ pub spec fn Setup.makes(self, hat: Hat) -> Bool { hat.bag == @bag and hat.tastes
 
 pub spec fn Setup.is_like(self, other: Setup) -> Bool {
   @bag == other.bag and @tastes == other.tastes
+}
+
+// Whether this is what's left of the other form once the hat has been knitted.
+pub spec fn Setup.is_left_of(self, other: Setup, hat: Hat) -> Bool {
+  @tastes == other.tastes and every color: Color {
+    @bag.rows_of(color) + rows_in(hat.stripes, color) == other.bag.rows_of(color)
+  }
 }
 
 pub fn Setup.new(bag: Bag, tastes: Tastes) -> Setup {
@@ -79,6 +86,17 @@ pub fn Setup.delete_digit(edit self) {
 
 pub fn Setup.empty_bag(edit self) { @set(Bag.empty(), copy @tastes) }
 
+// Returns the form with the hat's rows taken out of its bag.
+pub fn Setup.without(self, hat: Hat) -> Setup {
+  proved require @makes(hat)
+  claim result.is_left_of(self, hat)
+
+  var bag = Bag.empty(), form = self
+  for color in Color.all { bag.set(color, hat.yarn_left(color)) }
+  form.set(bag, copy @tastes)
+  form
+}
+
 // Moves the selected taste up or down, or switches it. The thinnest and the thickest stripe push
 // each other along, so that they never cross.
 pub fn Setup.adjust_taste(edit self, change: Int) {
@@ -102,7 +120,7 @@ pub fn Setup.adjust_taste(edit self, change: Int) {
 
 // Says what to change, for when the count is 0.
 pub fn Setup.advice(self) -> Text {
-  in_bag = Color.all.sum(color => @bag.rows_of(color))
+  in_bag = @bag.total_rows()
   if in_bag == 0 {
     return "The bag is empty. Pick a color, and type how many rows it will cover."
   }

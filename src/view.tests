@@ -1,4 +1,5 @@
 // A Session runs the view with no terminal.
+import big { Integer }
 import extra/tui
 import ./counting
 import ./fakes { EveryByte }
@@ -697,3 +698,40 @@ test "each pile of a held s brings a new hat" {
 }
 
 test "in the dialog, every s is typed" { expect after("\rsgsss").app.question?.typed == "sss" }
+
+// This makes 9 hats.
+fn with_small_bag() -> Player {
+  bag = Bag.of([(:white, 8), (:red, 8), (:sky, 8)])
+  Player.on_form(bag, Tastes { hat_rows: 8, thinnest: 4, thickest: 8 }, (80, 24))
+}
+
+// The example bag, with a hat of 16 rows.
+fn with_short_hat() -> Player { after("\t{left.repeat(12)}") }
+
+test "a finished hat says what keeping it leaves" {
+  expect after("\rg50,963,211,378\r").shows("Keeping it leaves 24 rows, and no hat to choose from.")
+
+  var player = with_short_hat()
+  player.press("\rg301,762\r")
+  expect player.shows("Keeping it leaves 36 rows, and 1,013,756 hats to choose from.")
+
+  player = Player.on_form(Bag.of([(:red, each(9, 16))]), Tastes { hat_rows: 8 }, (80, 24))
+  expect not player.shows("Keeping")
+  player.press("\r\r")
+  expect player.shows(
+    if player.app.setup().bag.rows_of(:red) == 9 {
+      "Keeping it leaves 1 row, and no hat to choose from."
+    } else {
+      "Keeping it leaves 8 rows, and 1 hat to choose from."
+    }
+  )
+}
+
+test "a long count of what's left goes by its name, unless the screen is wide" {
+  (columns, count) =
+    each((80, "1.4 quindecillion"), (121, Integer.from_int(16).pow(40).decimal().with_commas()))
+  bag = Bag.of(Color.all.map(color => (color, BallRows(999))))
+  var player = Player.on_form(bag, Tastes { hat_rows: 40 }, (columns, 24))
+  player.press("\rg1\r")
+  expect player.shows("Keeping it leaves 15,944 rows, and {count} hats to choose from.")
+}

@@ -47,6 +47,8 @@ pub fn Bag.set(edit self, color: Color, rows: BallRows) {
   @rows[Int(color)] = rows
 }
 
+pub fn Bag.total_rows(self) -> Int { Color.all.sum(color => @rows_of(color)) }
+
 // The colors that there's some of, in the catalog's order.
 pub fn Bag.colors(self) -> List<Color> { Color.all.filter(color => @rows_of(color) > 0) }
 
