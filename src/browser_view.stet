@@ -25,10 +25,17 @@ const min_portrait_width = 18
 const portrait_gap = 2
 const knitting_beat = 30ms
 
+// This is longer than the time between a held key's repeats.
+const pause_before_counting = 100ms
+
 pub fn show(edit browser: Browser) {
+  count_leftover(edit browser)
   if browser.shown is some(finished) {
     finished_hat(finished.value)
-    leftover_note(edit browser)
+    ui.with_size(height: :fixed(1), (columns, _) => {
+      ui.label(leftover_note(finished.hat, browser.leftover?.count, columns))
+    })
+
     footer.keys([("↑ ↓", "scroll"), ("← →", "turn"), ("backspace", "back")])
     if ui.is_pressed(:left) { browser.turn(-1) }
     if ui.is_pressed(:right) { browser.turn(1) }
@@ -205,16 +212,25 @@ fn finished_hat(page: Page) {
   }))
 }
 
-fn leftover_note(edit browser: Browser) {
-  if browser.leftover is none { browser.count_leftover() }
-  left = browser.leftover else return
-  start = "Keeping it leaves {left.bag.total_rows().with_noun("row", "rows")}"
-  ui.with_size(height: :fixed(1), (columns, _) => {
-    hats = if left.count.is_zero() { "no hat" } else { numerals.hats(left.count) }
-    in_full = "{start}, and {hats} to choose from."
-    by_name = "{start}, and {numerals.in_words(left.count)} hats to choose from."
-    ui.label(if in_full.size <= columns { in_full } else { by_name })
-  })
+// A slow count waits until the knitter stops at a hat, so that it doesn't hold up her turning.
+fn count_leftover(edit browser: Browser) {
+  page = browser.shown else return
+  if browser.leftover is not none { return }
+  if counting.is_quick(page.hat.bag, page.hat.tastes)
+      or ui.every("count {page.first}", pause_before_counting) {
+    browser.count_leftover()
+  }
+}
+
+fn leftover_note(hat: Hat, count: Integer?, width: Int) -> Text {
+  rows = hat.bag.total_rows() - hat.tastes.hat_rows
+  start = "Keeping it leaves {rows.with_noun("row", "rows")}"
+  hats = count else return "{start}. Counting their hats."
+  if hats.is_zero() { return "{start}, and no hat to choose from." }
+
+  in_full = "{start}, and {numerals.hats(hats)} to choose from."
+  if in_full.size <= width { return in_full }
+  "{start}, and {numerals.in_words(hats)} hats to choose from."
 }
 
 fn pattern_lines(page: Page, width: Int) {

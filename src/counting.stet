@@ -52,6 +52,13 @@ pub fn count_hats(bag: Bag, tastes: Tastes) -> Integer {
   filled.ways[tastes.hat_rows][0]
 }
 
+// Whether `count_hats` takes no more than a few milliseconds. For each color, it loops over rows
+// and over blocks, twice each.
+pub fn is_quick(bag: Bag, tastes: Tastes) -> Bool {
+  max_blocks = tastes.hat_rows / tastes.thinnest
+  bag.colors().size * (tastes.hat_rows * max_blocks).pow(2) <= 4_000_000
+}
+
 // Returns each next stripe that leads to a finished hat, by color and then from thin to thick.
 pub fn tally_next_stripes(hat: Hat) -> List<Tally> {
   claim are_right(result, hat) and is_in_order(result)

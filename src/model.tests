@@ -54,6 +54,13 @@ pub fn is_tasteful(rows: [Color], bag: Bag, tastes: Tastes) -> Bool {
   not tastes.wants_every_color or Color.all.all(color => bag.rows_of(color) == 0 or rows.has(color))
 }
 
+// The bag once these rows have been knitted from it.
+pub fn left_after(bag: Bag, rows: [Color]) -> Bag {
+  var left = bag
+  for color in rows { left.set(color, left.rows_of(color) - 1) }
+  left
+}
+
 // Each stripe's color and width, as someone who looked at the hat would see them.
 pub fn stripes_of(rows: [Color]) -> List<(Color, Int)> {
   var stripes = List<(Color, Int)>()

@@ -733,5 +733,26 @@ test "a long count of what's left goes by its name, unless the screen is wide" {
   bag = Bag.of(Color.all.map(color => (color, BallRows(999))))
   var player = Player.on_form(bag, Tastes { hat_rows: 40 }, (columns, 24))
   player.press("\rg1\r")
+  player.wait(4)
   expect player.shows("Keeping it leaves 15,944 rows, and {count} hats to choose from.")
+}
+
+test "a slow count waits until turning stops, and is never that of another hat" {
+  (bag, tastes) = (Bag.of([(:white, 41), (:red, 40), (:sky, 20)]), Tastes { hat_rows: 40 })
+  var player = Player.on_form(bag, tastes, (80, 24))
+  player.press("\rg1\r")
+  for keys in [right, right, "s", "g1\r", "g1\r"] {
+    player.press(keys)
+    player.wait(3)
+    expect player.shows("Keeping it leaves 61 rows. Counting their hats.")
+    if keys == right { continue }
+
+    player.wait(1)
+    rows = (player.app.hat_to_print() else panic("a hat is shown")).hat.rows()
+    count = counting.count_hats(model.left_after(bag, rows), tastes)
+    expect player.shows(
+      "Keeping it leaves 61 rows, and {numerals.exact(count)} hats to choose from."
+    )
+    expect player.session.next_timeout() is none
+  }
 }

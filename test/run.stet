@@ -11,6 +11,16 @@ fn check_turning(edit hats: Program, search: Str, arrows: Str) {
   if turning > one_search * 6 { panic("turning took {turning}, and a search {one_search}") }
 }
 
+// Nor may it count what each hat would leave. These turns only change a hat's last rows, and that
+// count would make them take several searches.
+fn check_short_turns(edit hats: Program, arrows: Str) {
+  one_search = hats.time_keys("g1\r")
+  turning = hats.time_keys(arrows.repeat(100))
+  if turning > one_search {
+    panic("short turns took {turning}, and a search {one_search}")
+  }
+}
+
 fn main() {
   var hats = Program.start()
   hats.press("\r\r")
@@ -27,6 +37,8 @@ fn main() {
   hats.press("g{slowest_count}\r")
   hats.wait_for("Hat No. {slowest_count}")
   hats.wait_for("Rows 39-40  ██ gray")
+  check_short_turns(edit hats, right + left)
+  hats.wait_for("Keeping it leaves 15,944 rows, and {slowest_count} hats to choose from.")
   hats.press("q")
   hats.expect_exit(0)
 }
