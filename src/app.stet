@@ -1,13 +1,20 @@
 // All of the program's state. It knows nothing about the screen.
+import ./batch { Batch }
 import ./browser { Browser }
 import ./catalog { Page }
 import ./setup { Setup }
 import ./typeahead { Typeahead }
+import ./yarn { Color }
 
 // A browser holds the form while it's open, so the yarn and tastes can't change under a catalog.
 pub type Stage = entering(Setup) | browsing(Browser)
 
-pub data App { stage: Stage, question: Question? = none, typeahead: Typeahead = Typeahead.new() }
+pub data App {
+  stage: Stage,
+  batch: Batch = Batch.new(),
+  question: Question? = none,
+  typeahead: Typeahead = Typeahead.new(),
+}
 
 // What's in the dialog that asks for a hat's number, and the last answer that it refused.
 pub data Question { typed: Text = "", refused: Text? = none }
@@ -18,6 +25,14 @@ pub fn App.setup(self) -> read Setup {
   match @stage {
     :entering(form) => form
     :browsing(browser) => browser.setup
+  }
+}
+
+// Whether each color has as many rows here as there, between the bag and the batch.
+pub spec fn App.has_same_yarn(self, other: App) -> Bool {
+  every color: Color {
+    @setup().bag.rows_of(color) + @batch.rows_of(color)
+      == other.setup().bag.rows_of(color) + other.batch.rows_of(color)
   }
 }
 
@@ -42,6 +57,22 @@ pub fn App.go_back(edit self) {
   claim @setup().is_like((old self).setup())
 
   if edit @stage is :browsing(browser) and not browser.go_back() { @close_catalog() }
+}
+
+// Moves the finished hat's yarn from the bag to the batch, and starts the catalog again.
+pub fn App.keep(edit self) {
+  spec was = old self
+  claim @has_same_yarn(was) and @setup().tastes == was.setup().tastes
+  claim if was.hat_to_print() is some(page) {
+    @batch.pages == was.batch.pages + [page]
+  } else {
+    identical(self, was)
+  }
+
+  page = @hat_to_print() else return
+  @stage = :entering(@setup().without(page.hat))
+  @batch.add(page)
+  @open_catalog()
 }
 
 // The finished hat that's on the screen. Its pattern is printed after the knitter quits.

@@ -3,6 +3,7 @@ import big { Integer }
 import extra/term_ui as ui
 import extra/tui { Run, Style }
 import ./app { Question }
+import ./batch { Batch }
 import ./browser { Browser }
 import ./catalog { Page }
 import ./counting { Tally }
@@ -28,7 +29,7 @@ const knitting_beat = 30ms
 // This is longer than the time between a held key's repeats.
 const pause_before_counting = 100ms
 
-pub fn show(edit browser: Browser) {
+pub fn show(edit browser: Browser, batch: Batch) {
   count_leftover(edit browser)
   if browser.shown is some(finished) {
     finished_hat(finished.value)
@@ -36,11 +37,17 @@ pub fn show(edit browser: Browser) {
       ui.label(leftover_note(finished.hat, browser.leftover?.count, columns))
     })
 
+    // These share a line, which leaves room for the tallest hat.
+    ui.row(() => {
+      if batch.has_twin_of(finished.hat) { ui.label("Already in the batch.  ") }
+      footer.batch_size(batch)
+    })
+
     footer.keys([("↑ ↓", "scroll"), ("← →", "turn"), ("backspace", "back")])
     if ui.is_pressed(:left) { browser.turn(-1) }
     if ui.is_pressed(:right) { browser.turn(1) }
   } else {
-    choices(edit browser)
+    choices(edit browser, batch)
   }
 
   if ui.is_pressed(:char('s'), help: "surprise") { browser.surprise() }
@@ -75,7 +82,7 @@ fn refusal(typed: Str) -> Text {
   }
 }
 
-fn choices(edit browser: Browser) {
+fn choices(edit browser: Browser, batch: Batch) {
   ui.with_size((columns, rows) => ui.row(height: :fill, () => {
     width = list_width(browser.front().value, columns)
     ui.column(width: :fixed(width), () => {
@@ -85,7 +92,8 @@ fn choices(edit browser: Browser) {
         choice_list(edit browser, width)
       })
 
-      // This isn't under the previews, whose numbers need every line.
+      // These aren't under the previews, whose numbers need every line.
+      footer.batch_size(batch)
       footer.keys([("↑ ↓", "move"), ("← →", "color"), ("backspace", "back")])
     })
 
@@ -185,7 +193,7 @@ fn number_caption(number: Integer, width: Int) -> List<Text> {
 
 // Shows a hat over its caption, halfway down the screen. Hats stand level if their captions are
 // given the same number of lines.
-fn portrait(hat: Hat, width: Int, caption: [Text] = [], caption_lines: Size = 1) {
+fn portrait(hat: Hat, width: Int, caption: [Text] = [], caption_lines: Size = 0) {
   if width <= 0 { return }
   ui.column(width: :fixed(width), () => {
     ui.spacer()

@@ -1,6 +1,7 @@
 // The lines at the foot of a screen.
 import extra/term_ui as ui
 import extra/tui { Run }
+import ./batch { Batch }
 
 // Names keys and what they do, as `ui.key_help` does. That has one line, and can't list the
 // widgets' own keys.
@@ -12,4 +13,9 @@ pub fn keys(help: [(Str, Str)]) {
   }
 
   ui.styled_text(runs, wraps: false)
+}
+
+// Says how many hats have been kept, if any have.
+pub fn batch_size(batch: Batch) {
+  if not batch.is_empty() { ui.label("{batch.pages.size.with_noun("hat")} in the batch") }
 }

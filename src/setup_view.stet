@@ -2,6 +2,7 @@
 import big
 import extra/term_ui as ui
 import extra/tui { Run, Style }
+import ./batch { Batch }
 import ./footer
 import ./numerals
 import ./picture
@@ -11,7 +12,7 @@ import ./yarn { Color }
 
 const rows_per_mark = 2
 
-pub fn show(edit form: Setup) {
+pub fn show(edit form: Setup, batch: Batch) {
   ui.row(height: :fill, () => {
     ui.panel("Rows of yarn in the bag", width: :fill, padding: (1, 0), () => bag_list(edit form))
     ui.column(width: :fill, () => {
@@ -25,6 +26,7 @@ pub fn show(edit form: Setup) {
     })
   })
 
+  footer.batch_size(batch)
   footer.keys([("↑ ↓", "move"), ("← →", "change"), ("backspace", "delete a digit")])
 }
 

@@ -14,17 +14,23 @@ pub fn show(edit app: App) {
   claim before picture.draw_hat(_, hat) { (old app).setup().makes(hat) }
   claim before pattern.lines(page) { (old app).setup().makes(page.hat) and page.hat.is_finished() }
 
-  // Nothing in the catalog changes those.
-  claim if (old app).stage is :browsing(_) { app.setup().is_like((old app).setup()) }
+  // In the catalog, no yarn is made or lost, nothing changes the tastes and only k changes the bag.
+  claim if (old app).stage is :browsing(_) {
+    app.has_same_yarn(old app)
+      and app.setup().tastes == (old app).setup().tastes
+      and (app.setup().bag == (old app).setup().bag or ui.is_pressed(key: :char('k')) returned true)
+  }
 
-  // Only Esc and y leave it, so no run of other keys can spill onto the form.
+  // Only Esc, y and the last k leave it, so no run of other keys can spill onto the form.
   claim if (old app).stage is :browsing(_) and app.stage is :entering(_) {
-    ui.is_pressed(key: :escape) returned true or ui.is_pressed(key: :char('y')) returned true
+    ui.is_pressed(key: :escape) returned true
+      or ui.is_pressed(key: :char('y')) returned true
+      or ui.is_pressed(key: :char('k')) returned true
   }
 
   drop_stray_keys(edit app)
   if edit app.stage is :browsing(browser) {
-    browser_view.show(edit browser)
+    browser_view.show(edit browser, app.batch)
     if ui.is_pressed(:char('g'), help: "go to") { app.question = Question {} }
     if edit app.question is some(question)
         and browser_view.ask_for_number(edit browser, edit question) {
@@ -32,11 +38,12 @@ pub fn show(edit app: App) {
     }
 
     if ui.is_pressed(:backspace) { _ = browser.go_back() }
+    if app.hat_to_print() is not none and ui.is_pressed(:char('k'), help: "keep") { app.keep() }
     if ui.is_pressed(:escape, help: "back") { app.go_back() }
     if ui.is_pressed(:char('y'), help: "yarn") { app.close_catalog() }
   } else if edit app.stage is :entering(form) {
     ui.label("Every Possible Striped Hat", style: Style { bold: true }, align: :center)
-    setup_view.show(edit form)
+    setup_view.show(edit form, app.batch)
     if ui.is_pressed(:enter, help: "browse the hats") { app.open_catalog() }
   }
 

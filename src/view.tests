@@ -158,12 +158,12 @@ test "Backspace stops at the front page, and only deletes a digit on the form" {
   expect player.shows("██ cream 1 ") and player.shows("1,015,682,454 hats")
 }
 
-test "holding any key but Esc or y, anywhere in the catalog, never reaches the yarn" {
+test "holding any key but Esc, y or k, anywhere in the catalog, never reaches the yarn" {
   set_time_limit(120s)
   var start = in_small_catalog()
   start.press(each("", "\r", "\r\r", "s", "\rs", "g1", "\rsg1"))
   for event in start.session.active_events() {
-    if event is :key(:escape | :char('y' | 'q'), _) { continue }
+    if event is :key(:escape | :char('y' | 'k' | 'q'), _) { continue }
 
     // That's enough presses to go back from the deepest page, and then some.
     var player = copy start
@@ -599,7 +599,7 @@ test "each screen names its keys" {
     ),
     (
       "\rs",
-      "↑ ↓ scroll|← → turn|backspace back|s surprise|g go|escape back|y yarn|q quit and print",
+      "↑ ↓ scroll|← → turn|backspace back|k keep|s surprise|g go|escape back|y yarn|q quit and print",
     ),
     ("\rg", "← → move|backspace delete|enter go|escape cancel"),
   )
@@ -755,4 +755,76 @@ test "a slow count waits until turning stops, and is never that of another hat" 
     )
     expect player.session.next_timeout() is none
   }
+}
+
+fn keep(number: Str) -> Text { "g{number}\rk" }
+
+test "keeping a hat starts the catalog of what's left, and holding k keeps just one" {
+  var player = with_short_hat()
+  expect player.shows("1,458,192 hats") and not player.shows("in the batch")
+  player.press("\rg301,762\r")
+  expect player.stripes() == "cream 6, sky 4, cream 6"
+  player.press("kkkkk")
+  expect player.shows("1,013,756 hats in all") and player.shows("1 hat in the batch")
+  player.press("g535,426\r")
+  expect player.stripes() == "pink 4, yellow 4, pink 4, teal 4"
+  player.press("k")
+  expect player.shows("43,368 hats in all") and player.shows("2 hats in the batch")
+  player.press("y")
+  expect player.shows("██ cream 4 ") and player.shows("2 hats in the batch")
+}
+
+test "a hat can be kept however it was reached, and k does nothing elsewhere" {
+  var player = with_small_bag()
+  player.press("k\rk\rk")
+  expect player.app.batch.is_empty() and player.shows("Choose stripe 2")
+  player.press(each("\r", "s", "g9\r", "s{right}"))
+  page = player.app.hat_to_print() else panic("a hat is shown")
+  player.press("k")
+  expect player.app.batch.pages == [page] and player.shows("Choose the brim")
+}
+
+test "a hat is already in the batch if it has the same stripes, whatever its number" {
+  var player = with_small_bag()
+  player.press("\rg4\r")
+  expect player.stripes() == "red 4, white 4" and not player.shows("Already")
+  player.press("k")
+  expect player.shows("7 hats in all")
+  player.press("g4\r")
+  expect player.stripes() == "red 4, sky 4" and not player.shows("Already")
+  player.press(left)
+  expect player.shows("Hat No. 3 ") and player.stripes() == "red 4, white 4"
+  expect player.shows("Already in the batch.") and player.shows("1 hat in the batch")
+  expect player.shows("Keeping it leaves 8 rows, and 1 hat to choose from.")
+  player.press("k")
+  expect player.shows("1 hat in all")
+  player.press("\r")
+  expect player.stripes() == "sky 8"
+  player.press("k")
+  expect player.app.batch.pages.size == 3
+}
+
+test "using every color means those that are still left" {
+  tastes = Tastes { hat_rows: 8, thinnest: 2, thickest: 8, wants_every_color: true }
+  var player = Player.on_form(Bag.of([(:white, 12), (:red, 2), (:sky, 6)]), tastes, (80, 24))
+  expect player.shows("30 hats")
+  player.press("\rg1\r")
+  expect player.stripes() == "white 2, red 2, white 2, sky 2"
+  expect player.shows("Keeping it leaves 12 rows, and 15 hats to choose from.")
+  player.press("k")
+  expect player.shows("15 hats in all")
+  for number in 1..=15 {
+    player.press("g{number}\r")
+    expect player.shown_number() == number and not player.stripes().contains("red")
+  }
+}
+
+test "both notes show beside the tallest hat, without scrolling" {
+  bag = Bag.of([(:white, 999), (:red, 999)])
+  var player = Player.on_form(bag, Tastes { hat_rows: 40, thickest: 1 }, (80, 24))
+  player.press("\r{keep("1")}g1\r")
+  player.wait(4)
+  expect player.shows("Keeping it leaves 1,918 rows, and 2 hats to choose from.")
+  expect player.shows("Already in the batch.") and not player.shows("…")
+  expect onlooker.portraits(player.frame)[0].rows == player.app.batch.pages[0].hat.rows()
 }

@@ -1,0 +1,28 @@
+// The hats that the knitter has kept, in order.
+import ./catalog { Page }
+import ./hat { Hat, rows_in }
+import ./yarn { Color }
+
+// Each hat is kept as its page, which has its number and the yarn and tastes that the number
+// depends on.
+pub type Batch { pub readonly pages: List<Frozen<Page>> }
+  claim every page in @pages { page.hat.is_finished() }
+
+pub spec fn Batch.rows_of(self, color: Color) -> Int {
+  @pages.sum(page => rows_in(page.hat.stripes, color))
+}
+
+pub fn Batch.new() -> Batch { Batch { pages: [] } }
+
+pub fn Batch.is_empty(self) -> Bool { @pages.is_empty() }
+
+// Whether a kept hat has the same stripes, whatever its number.
+pub fn Batch.has_twin_of(self, hat: Hat) -> Bool {
+  @pages.any(page => page.hat.stripes == hat.stripes)
+}
+
+pub fn Batch.add(edit self, take page: Frozen<Page>) {
+  proved require page.hat.is_finished()
+
+  @pages.push(page)
+}
