@@ -8,7 +8,7 @@ import terminal
 import extra/term_ui as ui
 import extra/tui
 import ./app { App }
-import ./pattern
+import ./printout
 import ./view
 
 // Browses every striped baby hat that a bag of leftover yarn could make.
@@ -32,18 +32,9 @@ fn run_on_screen(edit app: App) -> ui.Ending {
   ending
 }
 
-// Prints the finished hat that was on the screen, if there was one.
-fn print_pattern(app: App) {
-  claim before pattern.lines(page) {
-    app.stage is :browsing(browser)
-      and browser.shown is some(shown)
-      and page == shown.value
-      and app.setup().makes(page.hat)
-  }
-
-  page = app.hat_to_print() else return
+fn print_patterns(app: App) {
   palette = terminal.palette(:output)
-  for line in pattern.lines(page.value) { Console.print(tui.format_runs(line, palette)) }
+  for line in printout.lines(app) { Console.print(tui.format_runs(line, palette)) }
 }
 
 fn main() -> u8 {
@@ -55,7 +46,7 @@ fn main() -> u8 {
 
   match ending {
     :quit => {
-      print_pattern(app)
+      print_patterns(app)
       0
     }
     :interrupted => 130  // as a shell reports Ctrl-C

@@ -11,6 +11,9 @@ with Env = FakeEnv.new(),
   Stdout, Console = FakeStdout.new(),
   Terminal = FakeTerminal.new()
 
+const down = "\x1b[B"
+const left = "\x1b[D"
+
 test "q quits, and the terminal is put back" {
   // If the q were lost, the program would rightly keep running.
   run_as_written()
@@ -35,7 +38,6 @@ test "a surprise's rows stay on the terminal after quitting" {
 
 test "what's printed has the yarn and tastes that were last on the form" {
   run_as_written()
-  (down, left) = ("\x1b[B", "\x1b[D")
 
   // Take a surprise from the example bag, and then go back and change both the yarn and the tastes.
   Stdin.after(1s, "\rsye4{down}7\t{left.repeat(20)}{down.repeat(3)}{left}\rg2\rq")
@@ -127,4 +129,68 @@ test "the terminal is put back after SIGTERM" {
 test "it says so if there's no terminal" {
   Terminal.attached = false
   expect main() == 1 and Log.lines.any(line => line.contains("can't use the terminal"))
+}
+
+// Types a bag of these three colors, and goes on to a hat of 8 rows in stripes of 2 to 8.
+fn enter_bag(white: Int, red: Int, sky: Int) -> Text {
+  "e{white}{down.repeat(4)}{red}{down.repeat(5)}{sky}\t{left.repeat(20)}"
+}
+
+fn open_small_catalog() -> Text { "{enter_bag(8, 8, 8)}{down}\x1b[C\x1b[C\r" }
+
+test "the batch is printed, then what's left, and then the hat on the screen" {
+  run_as_written()
+  Stdin.after(1s, "{open_small_catalog()}g4\rkg7\rq")
+  expect main() == 0
+  expect printed() == """
+    Hat 1 of 1
+    Hat No. 4
+
+    Knit from the brim up:
+      Rows 1-4    ██ red    4 rows
+      Rows 5-8    ██ white  4 rows
+
+    Rows used: white 4 of 8, red 4 of 8, sky 0 of 8
+    Tastes: 8 rows, in stripes of 4 to 8
+
+    Left in the bag: white 4, red 4, sky 8
+
+    Not in the batch:
+    Hat No. 7
+
+    Knit from the brim up:
+      Rows 1-8    ██ sky    8 rows
+
+    Rows used: white 0 of 4, red 0 of 4, sky 8 of 8
+    Tastes: 8 rows, in stripes of 4 to 8
+    """
+}
+
+test "kept hats are printed in order, each with the bag that it came from" {
+  run_as_written()
+  Stdin.after(1s, "\t{left.repeat(12)}\rg301,762\rkkkkkg535,426\rkg1\rkq")
+  expect main() == 0
+  expect printed().starts_with("Hat 1 of 3\nHat No. 301,762\n")
+  expect printed().contains("to 8\n\nHat 2 of 3\nHat No. 535,426\n")
+  expect printed().contains(
+    "Rows used: cream 0 of 4, yellow 4 of 6, pink 8 of 10, sky 0 of 8, teal 4 of 8\n"
+      + "Tastes: 16 rows, in stripes of 2 to 8\n\nHat 3 of 3\nHat No. 1\n"
+  )
+  expect printed().ends_with("to 8\n\nLeft in the bag: sky 4")
+}
+
+test "emptying the bag leaves the batch alone" {
+  run_as_written()
+  Stdin.after(1s, "{enter_bag(12, 2, 6)}{down.repeat(4)}{left}\rg1\rkyeq")
+  expect main() == 0
+  expect printed().ends_with(
+    "Rows used: white 4 of 12, red 2 of 2, sky 2 of 6\n"
+      + "Tastes: 8 rows, in stripes of 2 to 8, using every color\n\nLeft in the bag: nothing"
+  )
+}
+
+test "Ctrl-C doesn't print the batch" {
+  run_as_written()
+  Stdin.after(1s, "\rsk\x03")
+  expect main() == 130 and printed() == ""
 }

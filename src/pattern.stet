@@ -5,6 +5,7 @@ import ./hat { Hat }
 import ./numerals
 import ./picture
 import ./tastes { Tastes }
+import ./yarn { Bag }
 
 // Returns the pattern's lines. It ends with the yarn and tastes, which the hat's number depends on.
 pub fn lines(page: Page) -> List<List<Run>> {
@@ -25,7 +26,12 @@ pub fn lines(page: Page) -> List<List<Run>> {
     + [[], plain("Rows used: {yarn_used(page.hat)}"), plain("Tastes: {in_words(page.hat.tastes)}")]
 }
 
-fn plain(take text: Text) -> List<Run> { [Run { text }] }
+pub fn left_in_bag(bag: Bag) -> Text {
+  balls = bag.colors().map(color => "{color.name} {bag.rows_of(color)}")
+  "Left in the bag: {if balls.is_empty() { "nothing" } else { balls.join(", ") }}"
+}
+
+pub fn plain(take text: Text) -> List<Run> { [Run { text }] }
 
 fn row_range(first: Int, last: Int) -> Text {
   if first == last { "Row {first}" } else { "Rows {first}-{last}" }

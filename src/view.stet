@@ -47,8 +47,11 @@ pub fn show(edit app: App) {
     if ui.is_pressed(:enter, help: "browse the hats") { app.open_catalog() }
   }
 
-  quit_help = if app.hat_to_print() is none { "quit" } else { "quit and print" }
-  if ui.is_pressed(:char('q'), help: quit_help) { ui.quit() }
+  has_patterns = app.hat_to_print() is not none or not app.batch.is_empty()
+  if ui.is_pressed(:char('q'), help: if has_patterns { "quit and print" } else { "quit" }) {
+    ui.quit()
+  }
+
   ui.key_help()
 }
 
