@@ -12,9 +12,14 @@ pub type Stage = entering(Setup) | browsing(Browser)
 pub data App {
   stage: Stage,
   batch: Batch = Batch.new(),
+  review: Review? = none,
   question: Question? = none,
   typeahead: Typeahead = Typeahead.new(),
 }
+
+// The batch's screen, which covers the stage while it's open. A catalog doesn't outlive its yarn,
+// so the stage may be the form when the knitter came from a catalog.
+pub data Review { selected: Size, is_from_catalog: Bool }
 
 // What's in the dialog that asks for a hat's number, and the last answer that it refused.
 pub data Question { typed: Text = "", refused: Text? = none }
@@ -27,6 +32,8 @@ pub fn App.setup(self) -> read Setup {
     :browsing(browser) => browser.setup
   }
 }
+
+pub spec fn App.is_on_form(self) -> Bool { @stage is :entering(_) and @review is none }
 
 // Whether each color has as many rows here as there, between the bag and the batch.
 pub spec fn App.has_same_yarn(self, other: App) -> Bool {
@@ -73,11 +80,24 @@ pub fn App.keep(edit self) {
   @stage = :entering(@setup().without(page.hat))
   @batch.add(page)
   @open_catalog()
+  if @stage is :entering(_) {
+    @review = Review { selected: @batch.last_place(), is_from_catalog: true }
+  }
+}
+
+pub fn App.open_batch(edit self) {
+  if edit @stage is :entering(form) { form.stop_typing() }
+  @review = Review { selected: @batch.last_place(), is_from_catalog: @stage is :browsing(_) }
+}
+
+pub fn App.close_batch(edit self) {
+  review = @review.take() else return
+  if review.is_from_catalog and @stage is :entering(_) { @open_catalog() }
 }
 
 // The finished hat that's on the screen. Its pattern is printed after the knitter quits.
 pub fn App.hat_to_print(self) -> Frozen<Page>? {
   claim if result is some(page) { page.hat.is_finished() and @setup().makes(page.hat) }
 
-  if @stage is :browsing(browser) { browser.shown } else { none }
+  if @review is none and @stage is :browsing(browser) { browser.shown } else { none }
 }

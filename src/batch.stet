@@ -16,6 +16,9 @@ pub fn Batch.new() -> Batch { Batch { pages: [] } }
 
 pub fn Batch.is_empty(self) -> Bool { @pages.is_empty() }
 
+// The position of the last hat, or 0 if there's none.
+pub fn Batch.last_place(self) -> Size { max(@pages.size - 1, 0) }
+
 // Whether a kept hat has the same stripes, whatever its number.
 pub fn Batch.has_twin_of(self, hat: Hat) -> Bool {
   @pages.any(page => page.hat.stripes == hat.stripes)

@@ -193,7 +193,7 @@ fn number_caption(number: Integer, width: Int) -> List<Text> {
 
 // Shows a hat over its caption, halfway down the screen. Hats stand level if their captions are
 // given the same number of lines.
-fn portrait(hat: Hat, width: Int, caption: [Text] = [], caption_lines: Size = 0) {
+pub fn portrait(hat: Hat, width: Int, caption: [Text] = [], caption_lines: Size = 0) {
   if width <= 0 { return }
   ui.column(width: :fixed(width), () => {
     ui.spacer()
@@ -213,7 +213,10 @@ fn finished_hat(page: Page) {
   ui.with_size((columns, _) => ui.row(height: :fill, () => {
     hat_width = min(columns / 2, picture.columns_for(page.hat.tastes) + 2 * portrait_gap)
     ui.panel("Pattern", width: :fill, padding: (1, 0), () => {
-      pattern_lines(page, columns - hat_width - pattern_margin)
+      ui.scroll(
+        "pattern {page.first}",
+        () => pattern_lines(page, columns - hat_width - pattern_margin),
+      )
     })
 
     ui.row(padding: (portrait_gap, 0), () => portrait(page.hat, hat_width - 2 * portrait_gap))
@@ -241,10 +244,8 @@ fn leftover_note(hat: Hat, count: Integer?, width: Int) -> Text {
   "{start}, and {numerals.in_words(hats)} hats to choose from."
 }
 
-fn pattern_lines(page: Page, width: Int) {
-  ui.scroll("pattern {page.first}", () => {
-    for line in pattern.lines(page) {
-      if line is [run] { paragraph(run.text, width, run.style) } else { ui.styled_text(line) }
-    }
-  })
+pub fn pattern_lines(page: Page, width: Int) {
+  for line in pattern.lines(page) {
+    if line is [run] { paragraph(run.text, width, run.style) } else { ui.styled_text(line) }
+  }
 }

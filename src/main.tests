@@ -104,7 +104,7 @@ test "each of the catalog's keys works straight after Esc" {
 
 test "a key that's pressed with Alt never changes the yarn" {
   run_as_written()
-  place = each("", "\r", "\r\r", "\rg")
+  place = each("", "b", "\r", "\r\r", "\rg", "\rb")
   key = each("\x7f", "e", "0", "9", "\x1b[C", "\x1b[D")
   Stdin.after(1s, "\x1b[B{place}")
   Stdin.after(2s, "\x1b{key}".repeat(4))
@@ -186,6 +186,24 @@ test "emptying the bag leaves the batch alone" {
   expect printed().ends_with(
     "Rows used: white 4 of 12, red 2 of 2, sky 2 of 6\n"
       + "Tastes: 8 rows, in stripes of 2 to 8, using every color\n\nLeft in the bag: nothing"
+  )
+}
+
+test "a hat that the batch covers isn't printed" {
+  run_as_written()
+  Stdin.after(1s, "{open_small_catalog()}g4\rkg7\rbq")
+  expect main() == 0 and printed().ends_with("Left in the bag: white 4, red 4, sky 8")
+}
+
+test "49 hats are all printed" {
+  run_as_written()
+  tastes = "{"\x1b[C".repeat(32)}{down.repeat(2)}{left.repeat(7)}"
+  Stdin.after(1s, "{enter_bag(999, 999, 0)}{tastes}\r{"sk".repeat(49)}q")
+  expect main() == 0
+  for place in 1..=49 { expect Stdout.out.contains("Hat {place} of 49\n") }
+  expect printed().ends_with(
+    "Rows used: white 20 of 39, red 20 of 39\nTastes: 40 rows, in stripes of 1 to 1\n\n"
+      + "Left in the bag: white 19, red 19"
   )
 }
 

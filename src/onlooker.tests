@@ -48,7 +48,16 @@ fn words_in(line: [Cell]) -> List<(Text, Int)> {
 pub fn portraits(frame: Frame) -> List<Portrait> {
   cells = cells_of(frame)
   edge = cells[0].find_where(cell => cell.char == '╮') else panic("there's no panel")
-  lines = cells[..cells.size - 1].map(line => copy line[min(edge + 1, line.size)..])
+  portraits_in(cells[..cells.size - 1].map(line => copy line[min(edge + 1, line.size)..]))
+}
+
+// The rows of the hat that's in the right third of the batch's screen.
+pub fn kept_portrait(frame: Frame) -> List<Color>? {
+  lines = cells_of(frame).map(line => copy line[line.size * 2 / 3..line.size - 1])
+  portraits_in(lines).first()?.rows
+}
+
+fn portraits_in(lines: [List<Cell>]) -> List<Portrait> {
   brim = lines.find_last_where(line => line.any(cell => not cell.yarns().is_empty())) else return []
   middles = words_in(lines[brim]).map(((_, middle)) => middle)
 

@@ -13,6 +13,7 @@ import ./yarn { Color }
 const rows_per_mark = 2
 
 pub fn show(edit form: Setup, batch: Batch) {
+  ui.label("Every Possible Striped Hat", style: Style { bold: true }, align: :center)
   ui.row(height: :fill, () => {
     ui.panel("Rows of yarn in the bag", width: :fill, padding: (1, 0), () => bag_list(edit form))
     ui.column(width: :fill, () => {

@@ -1,8 +1,9 @@
 // Chooses the screen, and has what all screens share.
 import extra/term_ui as ui
-import extra/tui { Style }
 import ./app { App, Question }
+import ./batch_view
 import ./browser_view
+import ./hat { Hat }
 import ./pattern
 import ./picture
 import ./setup_view
@@ -10,25 +11,37 @@ import ./setup_view
 // This runs again after every key or timer, so change the state only inside a handler, such as
 // `if ui.is_pressed(…)` or `if ui.every(…)`.
 pub fn show(edit app: App) {
-  // Each hat that's drawn or written out comes from the yarn and tastes on the form.
-  claim before picture.draw_hat(_, hat) { (old app).setup().makes(hat) }
-  claim before pattern.lines(page) { (old app).setup().makes(page.hat) and page.hat.is_finished() }
+  spec was = old app
 
-  // In the catalog, no yarn is made or lost, nothing changes the tastes and only k changes the bag.
-  claim if (old app).stage is :browsing(_) {
-    app.has_same_yarn(old app)
-      and app.setup().tastes == (old app).setup().tastes
-      and (app.setup().bag == (old app).setup().bag or ui.is_pressed(key: :char('k')) returned true)
+  // Each hat that's drawn or written out comes from the yarn and tastes on the form, or else is a
+  // kept hat on the batch's screen.
+  claim before picture.draw_hat(_, hat) { may_show(was, hat) }
+  claim before pattern.lines(page) { may_show(was, page.hat) and page.hat.is_finished() }
+
+  // Outside the form, no yarn is made or lost, nothing changes the tastes and only k changes the
+  // bag.
+  claim if not was.is_on_form() {
+    app.has_same_yarn(was)
+      and app.setup().tastes == was.setup().tastes
+      and (app.setup().bag == was.setup().bag or ui.is_pressed(key: :char('k')) returned true)
   }
 
-  // Only Esc, y and the last k leave it, so no run of other keys can spill onto the form.
-  claim if (old app).stage is :browsing(_) and app.stage is :entering(_) {
-    ui.is_pressed(key: :escape) returned true
-      or ui.is_pressed(key: :char('y')) returned true
-      or ui.is_pressed(key: :char('k')) returned true
+  // Only Esc and y lead to the form, so no run of other keys can spill onto it.
+  claim if not was.is_on_form() and app.is_on_form() {
+    ui.is_pressed(key: :escape) returned true or ui.is_pressed(key: :char('y')) returned true
   }
 
   drop_stray_keys(edit app)
+  if app.review is none { form_or_catalog(edit app) } else { batch_over_stage(edit app) }
+  ui.key_help()
+}
+
+spec fn may_show(app: App, hat: Hat) -> Bool {
+  app.setup().makes(hat)
+    or (app.review is not none and any page in app.batch.pages { page.hat == hat })
+}
+
+fn form_or_catalog(edit app: App) {
   if edit app.stage is :browsing(browser) {
     browser_view.show(edit browser, app.batch)
     if ui.is_pressed(:char('g'), help: "go to") { app.question = Question {} }
@@ -42,17 +55,37 @@ pub fn show(edit app: App) {
     if ui.is_pressed(:escape, help: "back") { app.go_back() }
     if ui.is_pressed(:char('y'), help: "yarn") { app.close_catalog() }
   } else if edit app.stage is :entering(form) {
-    ui.label("Every Possible Striped Hat", style: Style { bold: true }, align: :center)
     setup_view.show(edit form, app.batch)
     if ui.is_pressed(:enter, help: "browse the hats") { app.open_catalog() }
   }
 
+  if ui.is_pressed(:char('b'), help: "batch") { app.open_batch() }
+  quit_key(app)
+}
+
+// The batch is a dialog that fills the screen. The stage is still drawn behind it, and gets no
+// keys, so that its lists keep their focus and their scroll positions.
+fn batch_over_stage(edit app: App) {
+  var form = copy app.setup()
+  if edit app.stage is :browsing(browser) {
+    browser_view.show(edit browser, app.batch)
+  } else {
+    setup_view.show(edit form, app.batch)
+  }
+
+  ui.dialog("batch", "The batch", width: :fill, height: :fill, () => {
+    if edit app.review is some(review) { batch_view.show(app.batch, form, edit review) }
+    if ui.is_pressed(:escape, help: "back") { app.close_batch() }
+    quit_key(app)
+    ui.key_help()
+  })
+}
+
+fn quit_key(app: App) {
   has_patterns = app.hat_to_print() is not none or not app.batch.is_empty()
   if ui.is_pressed(:char('q'), help: if has_patterns { "quit and print" } else { "quit" }) {
     ui.quit()
   }
-
-  ui.key_help()
 }
 
 fn drop_stray_keys(edit app: App) {
@@ -62,9 +95,9 @@ fn drop_stray_keys(edit app: App) {
       // A held s repeats faster than a surprise is found, so the presses that pile up count as one.
       (some(:char('s')), :key(:char('s'), :plain)) => app.question is none
 
-      // This may be Alt and a key. One press mustn't both leave the catalog and change the yarn.
+      // This may be Alt and a key. One press mustn't both reach the form and change the yarn.
       (some(:escape), :key(:backspace | :left | :right | :char('0'..='9' | 'e'), _)) =>
-        app.stage is :entering(_)
+        app.stage is :entering(_) and app.review is none
       else => false
     }
   })

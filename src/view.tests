@@ -10,6 +10,7 @@ import ./setup { Setup }
 import ./tastes { HatRows, Tastes }
 import ./yarn { Bag, BallRows, Color }
 
+const up = "\x1b[A"
 const down = "\x1b[B"
 const right = "\x1b[C"
 const left = "\x1b[D"
@@ -469,7 +470,6 @@ test "up and down scroll a long pattern to either end" {
 }
 
 test "a hat keeps its number when the same yarn is entered another way" {
-  up = "\x1b[A"
   first = after("e14{down}20\rg1,000\r")
   second = after("e{down}{down}5{up}20{down}0{up}{up}14\rg1000\r")
   expect first.shows("Hat No. 1,000") and first.screen == second.screen
@@ -592,16 +592,17 @@ test "nothing is cut off in the tallest hats, however long their numbers are" {
 
 test "each screen names its keys" {
   (keys, named) = each(
-    ("", "↑ ↓ move|← → change|backspace delete|Tab moves|e empty|enter browse|q quit"),
+    ("", "↑ ↓ move|← → change|backspace delete|Tab moves|e empty|enter browse|b batch|q quit"),
     (
       "\r",
-      "↑ ↓ move|← → color|backspace back|enter choose|s surprise|g go|escape back|y yarn|q quit",
+      "↑ ↓ move|← → color|backspace back|enter choose|s surprise|g go|escape back|y yarn|b batch|q quit",
     ),
     (
       "\rs",
-      "↑ ↓ scroll|← → turn|backspace back|k keep|s surprise|g go|escape back|y yarn|q quit and print",
+      "↑ ↓ scroll|← → turn|backspace back|k keep|s surprise|g go|escape back|y yarn|b batch|q quit and print",
     ),
     ("\rg", "← → move|backspace delete|enter go|escape cancel"),
+    ("\rskb", "↑ ↓ move|← → scroll|escape back|q quit and print"),
   )
   player = after(keys)
   for help in named.split('|') { expect player.shows(help) }
@@ -612,7 +613,7 @@ test "a screen of any size can be drawn" (columns: u8, rows: u8) {
   set_time_limit(120s)
   var player = in_small_catalog()
   player.session.resize((Int(columns), Int(rows)))
-  for keys in ["", "g", escape, "s", "y"] {
+  for keys in ["", "g", escape, "b", escape, "s", "y"] {
     player.press(keys)
     player.wait(2)
   }
@@ -801,7 +802,9 @@ test "a hat is already in the batch if it has the same stripes, whatever its num
   player.press("\r")
   expect player.stripes() == "sky 8"
   player.press("k")
-  expect player.app.batch.pages.size == 3
+  expect player.kept_lines()
+    == ["Hat 1: 8 rows, No. 4", "Hat 2: 8 rows, No. 3", "Hat 3: 8 rows, No. 1"]
+  expect player.shows("Left in the bag: nothing")
 }
 
 test "using every color means those that are still left" {
@@ -827,4 +830,121 @@ test "both notes show beside the tallest hat, without scrolling" {
   expect player.shows("Keeping it leaves 1,918 rows, and 2 hats to choose from.")
   expect player.shows("Already in the batch.") and not player.shows("…")
   expect onlooker.portraits(player.frame)[0].rows == player.app.batch.pages[0].hat.rows()
+}
+
+// The batch's list, as far as it's in sight.
+fn Player.kept_lines(self) -> List<Text> {
+  @screen.lines()[1..]
+    .split_where(line => line.contains("──"))[0]
+    .map(line => copy line.trim_prefix("│ ").cut_text("  ").0)
+}
+
+const no_hat_left = "What's left makes no hat."
+
+test "the batch opens when what's left makes no hat, and Esc then gives the form" {
+  var player = after("\r{keep("50,963,211,378")}")
+  expect player.kept_lines() == ["Hat 1: 28 rows, No. 50,963,211,378"]
+  expect player.shows("Left in the bag: cream 8, yellow 1, pink 5, sky 9, teal 1")
+  expect player.shows(no_hat_left)
+
+  before = copy player.screen
+  player.press(backspace.repeat(10) + "kbsgye0\r\t")
+  expect player.screen == before
+  player.press(escape)
+  expect player.shows("██ cream 8 ") and player.shows("██ teal 1 ")
+  expect player.shows("1 hat in the batch") and player.session.focused_name() == "bag"
+}
+
+test "an empty batch says so" {
+  player = after(each("b", "\rb", "\rsb"))
+  expect player.shows("No hats kept yet.") and not player.shows(no_hat_left)
+  expect player.app.hat_to_print() is none
+}
+
+// Keeps cream 6, sky 4, cream 6, and then pink 4, yellow 4, pink 4, teal 4.
+fn with_two_kept() -> Player {
+  var player = with_short_hat()
+  player.press("\r{keep("301,762")}{keep("535,426")}")
+  player
+}
+
+test "the last hat starts selected, and the picture and the pattern follow the selection" {
+  var player = with_two_kept()
+  player.press("b")
+  expect player.kept_lines() == ["Hat 1: 16 rows, No. 301,762", "Hat 2: 16 rows, No. 535,426"]
+  expect ui.highlighted_text(player.frame).contains("Hat 2:") and not player.shows(no_hat_left)
+  expect player.stripes() == "pink 4, yellow 4, pink 4, teal 4"
+  player.press(up)
+  expect player.stripes() == "cream 6, sky 4, cream 6" and player.shows("cream 12 of 16")
+  expect onlooker.kept_portrait(player.frame) == rows_of([(:cream, 6), (:sky, 4), (:cream, 6)])
+}
+
+test "Esc from the batch returns to the same screen, with its focus and its scrolling" {
+  var player = with_two_kept()
+  player.press(each("y{down}", "y\t{down}", "\r", "{down.repeat(30)}{up}", "\rg1\r{down}"))
+  player.session.resize((80, each(24, 12)))
+  player.wait(50)
+  before = copy player
+  player.press("b")
+  player.press(up + right)
+  player.press(escape)
+  expect player.frame.runs() == before.frame.runs()
+  expect player.session.focused_name() == before.session.focused_name()
+}
+
+test "a number starts afresh after a look at the batch" {
+  var player = after("12b{escape}")
+  player.press("5")
+  expect player.app.setup().bag.rows_of(:white) == 5
+}
+
+test "in the dialog, the batch's keys are text" {
+  player = after("\rsgkbx")
+  expect player.app.question?.typed == "kbx" and player.app.batch.is_empty()
+}
+
+// Scrolls to the end of the selected hat's pattern, and returns each stripe's line that went by.
+fn Player.read_pattern(edit self) -> List<Text> {
+  var seen = List<Text>()
+  for _ in 0..10 {
+    expect not @shows("…")
+    for line in @screen.lines() {
+      if line.starts_with("│   Row") { seen.push_unique(line.words().list()[1..5].join(" ")) }
+    }
+
+    @press(right)
+  }
+
+  seen
+}
+
+test "each of 49 tall hats can be selected, seen and read to its end" {
+  set_time_limit(120s)
+  bag = Bag.of([(:white, 999), (:red, 999)])
+  var player = Player.on_form(bag, Tastes { hat_rows: 40, thickest: 1 }, (80, 24))
+  player.press("\r{"sk".repeat(49)}")
+  expect player.shows("Left in the bag: white 19, red 19") and player.shows(no_hat_left)
+  for at in reverse 0..49 {
+    rows = player.app.batch.pages[at].hat.rows()
+    expect ui.highlighted_text(player.frame).contains("Hat {at + 1}: 40 rows")
+    expect onlooker.kept_portrait(player.frame) == rows
+    expect player.read_pattern() == List.filled_by(40, row => "Row {row + 1} ██ {rows[row].name}")
+    expect player.shows("white 20 of {999 - 20 * at},") and player.shows("Tastes: 40 rows")
+    player.press(up)
+  }
+}
+
+test "nothing is cut off in the batch, with every color and the longest numbers" {
+  set_time_limit(120s)
+  tastes = Tastes { hat_rows: each(28, 30, 40), thinnest: 2 }
+  var player =
+    Player.on_form(Bag.of(Color.all.map(color => (color, BallRows(999)))), tastes, (80, 24))
+  player.press("\r{"sk".repeat(6)}b")
+  for color in Color.all {
+    expect player.shows("{color.name} {player.app.setup().bag.rows_of(color)}")
+  }
+
+  page = player.app.batch.pages[5]
+  expect player.read_pattern().size == page.hat.stripes.size and player.shows("Tastes: ")
+  expect onlooker.kept_portrait(player.frame) == page.hat.rows()
 }

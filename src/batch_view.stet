@@ -1,0 +1,106 @@
+// The batch's screen: the kept hats, the selected one in full, and what's left in the bag.
+import extra/term_ui as ui
+import extra/tui { Style }
+import ./app { Review }
+import ./batch { Batch }
+import ./browser_view
+import ./catalog { Page }
+import ./footer
+import ./numerals
+import ./pattern
+import ./picture
+import ./setup { Setup }
+
+const scrollbar = 1
+const gap = 2
+
+// The most lines that `summary` takes across a whole screen.
+const summary_lines = 7
+
+pub fn show(batch: Batch, form: Setup, edit review: Review) {
+  ui.with_size((columns, rows) => {
+    if batch.is_empty() {
+      ui.label("No hats kept yet.")
+      ui.spacer()
+      summary(form, columns)
+    } else {
+      kept_hats(batch, form, edit review, columns, rows)
+    }
+  })
+}
+
+fn kept_hats(batch: Batch, form: Setup, edit review: Review, columns: Size, rows: Size) {
+  hat = batch.pages[review.selected].hat
+  hat_width = columns / 3
+  width = columns - hat_width - gap
+
+  // A tall hat needs every line, so then the summary goes beside it.
+  is_tall = picture.lines_for(hat.tastes) + summary_lines > rows
+  ui.row(height: :fill, gap: gap, () => {
+    ui.column(width: :fill, () => {
+      hat_list(batch, edit review, width, rows / 4)
+      ui.separator()
+      selected_pattern(batch, review.selected, width, rows / 4)
+      if is_tall { summary(form, width) }
+    })
+
+    browser_view.portrait(hat, hat_width)
+  })
+
+  if not is_tall { summary(form, columns) }
+}
+
+fn hat_list(batch: Batch, edit review: Review, width: Int, max_height: Size) {
+  count = batch.pages.size
+  review.selected = ui.list(
+    "kept",
+    count,
+    review.selected,
+    height: :fixed(min(count, max_height)),
+    at => {
+      ui.label(hat_line(batch.pages[at].value, at + 1, width - scrollbar))
+    },
+  )
+}
+
+// Part of a number would name another hat, so one that doesn't fit is left to the pattern.
+fn hat_line(page: Page, place: Int, width: Int) -> Text {
+  line = "Hat {place}: {page.hat.tastes.hat_rows} rows"
+  numbered = "{line}, No. {numerals.exact(page.first)}"
+  if numbered.size <= width { numbered } else { line }
+}
+
+// Up and down belong to the list, so left and right scroll this.
+fn selected_pattern(batch: Batch, at: Size, width: Int, step: Int) {
+  name = "pattern {at} of {batch.pages.size}"
+  ui.scroll(name, takes_focus: false, () => {
+    browser_view.pattern_lines(batch.pages[at].value, width - scrollbar)
+  })
+
+  if ui.is_pressed(:left) { ui.scroll_by(name, -step) }
+  if ui.is_pressed(:right) { ui.scroll_by(name, step) }
+}
+
+fn summary(form: Setup, width: Int) {
+  ui.separator()
+  ui.text(wrap_list(pattern.left_in_bag(form.bag), width))
+  if form.count.is_zero() {
+    ui.label("What's left makes no hat.", style: Style { bold: true })
+  }
+
+  footer.keys([("↑ ↓", "move"), ("← →", "scroll the pattern")])
+}
+
+// Breaks lines only after commas, so that a color stays with its rows.
+fn wrap_list(text: Str, width: Int) -> Text {
+  var lines = List<Text>()
+  for item in text.replace(", ", ",\n").split('\n') {
+    if edit lines.last() is some(line) and line.size + 1 + item.size <= width {
+      line.add(" {item}")
+    } else {
+      lines.push(item)
+    }
+  }
+
+  lines.join("\n")
+}
