@@ -19,7 +19,12 @@ pub data App {
 
 // The batch's screen, which covers the stage while it's open. A catalog doesn't outlive its yarn,
 // so the stage may be the form when the knitter came from a catalog.
-pub data Review { selected: Size, is_from_catalog: Bool }
+pub data Review {
+  selected: Size,
+  is_from_catalog: Bool,
+  // The color that stopped the selected hat from being put back.
+  refused: Color? = none,
+}
 
 // What's in the dialog that asks for a hat's number, and the last answer that it refused.
 pub data Question { typed: Text = "", refused: Text? = none }
@@ -88,6 +93,29 @@ pub fn App.keep(edit self) {
 pub fn App.open_batch(edit self) {
   if edit @stage is :entering(form) { form.stop_typing() }
   @review = Review { selected: @batch.last_place(), is_from_catalog: @stage is :browsing(_) }
+}
+
+// Moves the selected hat's yarn from the batch to the bag, unless the bag can't hold it.
+pub fn App.put_back(edit self) {
+  spec was = old self
+  claim @has_same_yarn(was) and @setup().tastes == was.setup().tastes
+  claim if was.review is some(review)
+      and was.batch.pages.get(review.selected) is some(page)
+      and every color: Color { not was.setup().overflows(page.hat, color) } {
+    @batch.pages == was.batch.pages[..review.selected] + was.batch.pages[review.selected + 1..]
+  } else {
+    @batch == was.batch and @stage == was.stage
+  }
+
+  var form = copy @setup()
+  edit review = @review else return
+  page = @batch.pages.get(review.selected) else return
+  review.refused = form.take_back(page.hat)
+  if review.refused is not none { return }
+
+  @stage = :entering(form)
+  @batch.remove(review.selected)
+  review.selected = min(review.selected, @batch.last_place())
 }
 
 pub fn App.close_batch(edit self) {

@@ -29,3 +29,9 @@ pub fn Batch.add(edit self, take page: Frozen<Page>) {
 
   @pages.push(page)
 }
+
+pub fn Batch.remove(edit self, at: Size) {
+  require at < @pages.size
+
+  _ = @pages.remove(at)
+}

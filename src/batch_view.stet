@@ -22,7 +22,7 @@ pub fn show(batch: Batch, form: Setup, edit review: Review) {
     if batch.is_empty() {
       ui.label("No hats kept yet.")
       ui.spacer()
-      summary(form, columns)
+      summary(form, review, columns)
     } else {
       kept_hats(batch, form, edit review, columns, rows)
     }
@@ -41,26 +41,22 @@ fn kept_hats(batch: Batch, form: Setup, edit review: Review, columns: Size, rows
       hat_list(batch, edit review, width, rows / 4)
       ui.separator()
       selected_pattern(batch, review.selected, width, rows / 4)
-      if is_tall { summary(form, width) }
+      if is_tall { summary(form, review, width) }
     })
 
     browser_view.portrait(hat, hat_width)
   })
 
-  if not is_tall { summary(form, columns) }
+  if not is_tall { summary(form, review, columns) }
 }
 
 fn hat_list(batch: Batch, edit review: Review, width: Int, max_height: Size) {
   count = batch.pages.size
-  review.selected = ui.list(
-    "kept",
-    count,
-    review.selected,
-    height: :fixed(min(count, max_height)),
-    at => {
-      ui.label(hat_line(batch.pages[at].value, at + 1, width - scrollbar))
-    },
-  )
+  selected = ui.list("kept", count, review.selected, height: :fixed(min(count, max_height)), at => {
+    ui.label(hat_line(batch.pages[at].value, at + 1, width - scrollbar))
+  })
+
+  if selected != review.selected { (review.selected, review.refused) = (selected, none) }
 }
 
 // Part of a number would name another hat, so one that doesn't fit is left to the pattern.
@@ -81,11 +77,15 @@ fn selected_pattern(batch: Batch, at: Size, width: Int, step: Int) {
   if ui.is_pressed(:right) { ui.scroll_by(name, step) }
 }
 
-fn summary(form: Setup, width: Int) {
+fn summary(form: Setup, review: Review, width: Int) {
   ui.separator()
   ui.text(wrap_list(pattern.left_in_bag(form.bag), width))
   if form.count.is_zero() {
     ui.label("What's left makes no hat.", style: Style { bold: true })
+  }
+
+  if review.refused is some(color) {
+    ui.label("The bag can't hold that much {color.name}.", style: ui.theme().error)
   }
 
   footer.keys([("↑ ↓", "move"), ("← →", "scroll the pattern")])

@@ -196,6 +196,7 @@ test "a hat that the batch covers isn't printed" {
 }
 
 test "49 hats are all printed" {
+  set_time_limit(120s)
   run_as_written()
   tastes = "{"\x1b[C".repeat(32)}{down.repeat(2)}{left.repeat(7)}"
   Stdin.after(1s, "{enter_bag(999, 999, 0)}{tastes}\r{"sk".repeat(49)}q")

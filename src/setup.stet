@@ -41,6 +41,11 @@ pub spec fn Setup.is_left_of(self, other: Setup, hat: Hat) -> Bool {
   }
 }
 
+// Whether the bag would have too much of this color if the hat's rows went into it.
+pub spec fn Setup.overflows(self, hat: Hat, color: Color) -> Bool {
+  @bag.rows_of(color) + rows_in(hat.stripes, color) > 999
+}
+
 pub fn Setup.new(bag: Bag, tastes: Tastes) -> Setup {
   Setup { bag, tastes, count: counting.count_hats(bag, tastes) }
 }
@@ -95,6 +100,27 @@ pub fn Setup.without(self, hat: Hat) -> Setup {
   for color in Color.all { bag.set(color, hat.yarn_left(color)) }
   form.set(bag, copy @tastes)
   form
+}
+
+// Returns a kept hat's rows to the bag. If they don't all fit, it changes nothing, and returns the
+// first color on the card that doesn't.
+pub fn Setup.take_back(edit self, hat: Hat) -> Color? {
+  spec was = old self
+  claim if result is some(full) {
+    self == was
+      and was.overflows(hat, full)
+      and every color: Color { Int(color) >= Int(full) or not was.overflows(hat, color) }
+  } else {
+    was.is_left_of(self, hat)
+  }
+
+  var bag = Bag.empty()
+  for color in Color.all {
+    bag.set(color, BallRows.of(@bag.rows_of(color) + hat.rows_used(color)) else return color)
+  }
+
+  @set(bag, copy @tastes)
+  none
 }
 
 // Moves the selected taste up or down, or switches it. The thinnest and the thickest stripe push

@@ -18,13 +18,19 @@ pub fn show(edit app: App) {
   claim before picture.draw_hat(_, hat) { may_show(was, hat) }
   claim before pattern.lines(page) { may_show(was, page.hat) and page.hat.is_finished() }
 
-  // Outside the form, no yarn is made or lost, nothing changes the tastes and only k changes the
-  // bag.
+  // Outside the form, no yarn is made or lost, and nothing changes the tastes.
   claim if not was.is_on_form() {
-    app.has_same_yarn(was)
-      and app.setup().tastes == was.setup().tastes
-      and (app.setup().bag == was.setup().bag or ui.is_pressed(key: :char('k')) returned true)
+    app.has_same_yarn(was) and app.setup().tastes == was.setup().tastes
   }
+
+  // Only k and x change the batch, or change the bag from outside the form.
+  claim if was.is_on_form() { app.batch == was.batch }
+  claim if not was.is_on_form() and (app.batch != was.batch or app.setup().bag != was.setup().bag) {
+    ui.is_pressed(key: :char('k')) returned true or ui.is_pressed(key: :char('x')) returned true
+  }
+
+  // A kept hat never changes: each was in the batch already, or has the form's yarn and tastes.
+  claim every page in app.batch.pages { was.batch.pages.has(page) or was.setup().makes(page.hat) }
 
   // Only Esc and y lead to the form, so no run of other keys can spill onto it.
   claim if not was.is_on_form() and app.is_on_form() {
@@ -75,6 +81,7 @@ fn batch_over_stage(edit app: App) {
 
   ui.dialog("batch", "The batch", width: :fill, height: :fill, () => {
     if edit app.review is some(review) { batch_view.show(app.batch, form, edit review) }
+    if not app.batch.is_empty() and ui.is_pressed(:char('x'), help: "put back") { app.put_back() }
     if ui.is_pressed(:escape, help: "back") { app.close_batch() }
     quit_key(app)
     ui.key_help()

@@ -9,6 +9,7 @@ import ./onlooker { Portrait }
 import ./setup { Setup }
 import ./tastes { HatRows, Tastes }
 import ./yarn { Bag, BallRows, Color }
+import ./printout
 
 const up = "\x1b[A"
 const down = "\x1b[B"
@@ -602,7 +603,7 @@ test "each screen names its keys" {
       "↑ ↓ scroll|← → turn|backspace back|k keep|s surprise|g go|escape back|y yarn|b batch|q quit and print",
     ),
     ("\rg", "← → move|backspace delete|enter go|escape cancel"),
-    ("\rskb", "↑ ↓ move|← → scroll|escape back|q quit and print"),
+    ("\rskb", "↑ ↓ move|← → scroll|x put back|escape back|q quit and print"),
   )
   player = after(keys)
   for help in named.split('|') { expect player.shows(help) }
@@ -934,7 +935,17 @@ test "each of 49 tall hats can be selected, seen and read to its end" {
   }
 }
 
-test "nothing is cut off in the batch, with every color and the longest numbers" {
+test "nothing is cut off in the batch when it has all of its messages" {
+  var player =
+    Player.on_form(Bag.of([(:white, 40)]), Tastes { hat_rows: each(28, 30, 40) }, (80, 24))
+  player.press("\rsk{escape}")
+  player.press("{"999{down}".repeat(16)}\t{down}{right.repeat(20)}{down.repeat(3)}{right}bx")
+  expect player.shows("black 999") and player.shows(no_hat_left) and player.shows("can't hold")
+  expect onlooker.kept_portrait(player.frame) == player.app.batch.pages[0].hat.rows()
+  expect player.read_pattern().size == 1
+}
+
+test "nothing is cut off in the batch, with every color and long numbers" {
   set_time_limit(120s)
   tastes = Tastes { hat_rows: each(28, 30, 40), thinnest: 2 }
   var player =
@@ -947,4 +958,75 @@ test "nothing is cut off in the batch, with every color and the longest numbers"
   page = player.app.batch.pages[5]
   expect player.read_pattern().size == page.hat.stripes.size and player.shows("Tastes: ")
   expect onlooker.kept_portrait(player.frame) == page.hat.rows()
+}
+
+test "putting the only hat back gives the bag as it was" {
+  var player = after("\r{keep("50,963,211,378")}{escape}bx")
+  expect player.shows("No hats kept yet.")
+  player.press("x{escape}")
+  expect player.shows("56,879,124,883 hats") and player.app.stage is :entering(_)
+  expect player.app.setup().bag == Setup.example().bag and printout.lines(player.app).is_empty()
+}
+
+test "a catalog starts again only if the yarn has changed" {
+  var player = with_two_kept()
+  player.press("\rb{escape}")
+  expect player.shows("Choose stripe 2")
+  player.press("b{up}x")
+  expect player.shows("Left in the bag: cream 16, yellow 2, pink 2, sky 12, teal 4")
+  player.press(escape)
+  expect player.shows("Choose the brim") and player.shows("139,058 hats in all")
+
+  printed = printout.lines(player.app).map(line => tui.format_runs(line, :plain))
+  expect printed[0] == "Hat 1 of 1" and printed[1] == "Hat No. 535,426"
+  expect printed.has(
+    "Rows used: cream 0 of 4, yellow 4 of 6, pink 8 of 10, sky 0 of 8, teal 4 of 8"
+  )
+}
+
+test "after x the next hat is selected, or else the last" {
+  var player = with_two_kept()
+  player.press("{keep("1")}{up}x")
+  expect ui.highlighted_text(player.frame) == "Hat 2: 16 rows, No. 1"
+  player.press("x")
+  expect ui.highlighted_text(player.frame) == "Hat 1: 16 rows, No. 301,762"
+
+  // The batch was opened by k, and the bag makes hats again.
+  player.press(escape)
+  expect player.shows("1,013,756 hats in all")
+}
+
+test "a catalog gives way to the form if the yarn that was put back leaves it no hat" {
+  // White is used up, and then the knitter asks for every color, in one stripe.
+  var player =
+    Player.on_form(Bag.of([(:white, 8), (:red, 8)]), Tastes { hat_rows: 8, thinnest: 8 }, (80, 24))
+  player.press("\r{keep("1")}y\t{down.repeat(4)}{right}\r")
+  expect player.shows("1 hat in all")
+  player.press("bx")
+  expect player.shows(no_hat_left)
+  player.press(escape)
+  expect player.shows("Rows of yarn in the bag") and player.shows("0 hats")
+}
+
+test "a hat stays in the batch if the bag can't hold its rows" {
+  var player = with_small_bag()
+  player.press("\r{keep("4")}y996\t{right.repeat(4)}\tbx")
+  expect player.shows("The bag can't hold that much white.") and player.kept_lines().size == 1
+  expect player.shows("Left in the bag: white 996, red 4, sky 8")
+  expect player.shows("white 4 of 8") and player.shows("Tastes: 8 rows")
+  player.press(escape)
+  player.press("995b")
+  expect not player.shows("can't hold")
+  player.press("x")
+  expect player.shows("Left in the bag: white 999, red 8, sky 8")
+}
+
+test "a refusal names the first full color on the card, and only under its own hat" {
+  var player = with_small_bag()
+  player.press("\r{keep("9")}{keep("3")}y999{down.repeat(4)}999\r\rbx")
+  expect player.stripes() == "red 4, white 4" and player.shows("can't hold that much white.")
+  player.press(up)
+  expect not player.shows("can't hold")
+  player.press("{down}{escape}")
+  expect player.shows("Choose stripe 2")
 }
