@@ -76,7 +76,7 @@ pub fn App.keep(edit self) {
   spec was = old self
   claim @has_same_yarn(was) and @setup().tastes == was.setup().tastes
   claim if was.hat_to_print() is some(page) {
-    @batch.pages == was.batch.pages + [page]
+    @batch.pages == was.batch.pages + [page] and not @is_on_form()
   } else {
     identical(self, was)
   }
@@ -91,6 +91,8 @@ pub fn App.keep(edit self) {
 }
 
 pub fn App.open_batch(edit self) {
+  claim @setup().is_like((old self).setup()) and not @is_on_form()
+
   if edit @stage is :entering(form) { form.stop_typing() }
   @review = Review { selected: @batch.last_place(), is_from_catalog: @stage is :browsing(_) }
 }
@@ -99,6 +101,7 @@ pub fn App.open_batch(edit self) {
 pub fn App.put_back(edit self) {
   spec was = old self
   claim @has_same_yarn(was) and @setup().tastes == was.setup().tastes
+  claim (@review is none) == (was.review is none)
   claim if was.review is some(review)
       and was.batch.pages.get(review.selected) is some(page)
       and every color: Color { not was.setup().overflows(page.hat, color) } {
@@ -119,6 +122,8 @@ pub fn App.put_back(edit self) {
 }
 
 pub fn App.close_batch(edit self) {
+  claim @setup().is_like((old self).setup())
+
   review = @review.take() else return
   if review.is_from_catalog and @stage is :entering(_) { @open_catalog() }
 }

@@ -30,6 +30,8 @@ const knitting_beat = 30ms
 const pause_before_counting = 100ms
 
 pub fn show(edit browser: Browser, batch: Batch) {
+  claim browser.setup == (old browser).setup
+
   count_leftover(edit browser)
   if browser.shown is some(finished) {
     finished_hat(finished.value)
