@@ -614,7 +614,7 @@ test "a screen of any size can be drawn" (columns: u8, rows: u8) {
   set_time_limit(120s)
   var player = in_small_catalog()
   player.session.resize((Int(columns), Int(rows)))
-  for keys in ["", "g", escape, "b", escape, "s", "y"] {
+  for keys in ["", "g", escape, "b", escape, "s", "k", right, "x", escape, "s", "y"] {
     player.press(keys)
     player.wait(2)
   }
@@ -1029,4 +1029,88 @@ test "a refusal names the first full color on the card, and only under its own h
   expect not player.shows("can't hold")
   player.press("{down}{escape}")
   expect player.shows("Choose stripe 2")
+}
+
+type Chore = keep(u8) | put_back(u8) | type_rows(Bool, u8) | switch_every_color
+
+// A kept hat, as the knitter would note it on paper.
+data Noted { number: Int, rows: List<Color>, bag: Bag, tastes: Tastes }
+
+// Plans a batch by hand, beside the program. Each chore begins and ends in the form's bag.
+type Planner { player: Player, bag: Bag, tastes: Tastes, kept: List<Noted> = [] }
+
+fn Planner.keep(edit self, probe: Int) {
+  listed = model.every_hat(@bag, @tastes)
+    .sorted_by(rows => model.stripes_of(rows).map(((color, width)) => (Int(color), width)))
+  if listed.is_empty() { return }
+
+  number = probe % listed.size + 1
+  rows = listed[number - 1]
+  rest = model.left_after(@bag, rows)
+  count = model.every_hat(rest, @tastes).size
+  hats = if count == 0 { "no hat" } else { count.with_noun("hat") }
+  total = Color.all.sum(color => rest.rows_of(color)).with_noun("row")
+
+  @player.press("\rg{number}\r")
+  expect @player.shows("Keeping it leaves {total}, and {hats} to choose from.")
+  expect @player.shows("Already in the batch.") == @kept.any(hat => hat.rows == rows)
+  @player.press("k")
+  expect @player.shows(if count == 0 { no_hat_left } else { "{hats} in all" })
+  @player.press(escape)
+  @kept.push(Noted { number, rows, bag: @bag, tastes: @tastes })
+  @bag = rest
+}
+
+fn Planner.put_back(edit self, probe: Int) {
+  if @kept.is_empty() { return }
+
+  at = probe % @kept.size
+  @player.press("b{up.repeat(@kept.size - 1 - at)}x")
+  totals = Color.all.map(color => @bag.rows_of(color) + @kept[at].rows.count(row => row == color))
+  if totals.find_where(rows => rows > 999) is some(full) {
+    expect @player.shows("The bag can't hold that much {Color.all[full].name}.")
+  } else {
+    for color in Color.all { @bag.set(color, totals[Int(color)]) }
+    _ = @kept.remove(at)
+  }
+
+  @player.press(escape)
+}
+
+test "any run of keeping, putting back and changing the form agrees with a plan on paper" (
+  chores: [Chore; 12],
+) {
+  set_time_limit(120s)
+  (bag, tastes) = (Bag.of([(:white, 21), (:cream, 14)]), Tastes { hat_rows: 8, thinnest: 2 })
+  var plan = Planner { player: Player.on_form(bag, tastes, (80, 24)), bag, tastes }
+  for chore in chores {
+    match chore {
+      :keep(probe) => plan.keep(probe)
+      :put_back(probe) => plan.put_back(probe)
+      :type_rows(is_white, draw) => {
+        rows = if draw % 2 == 0 { Int(draw) % 23 } else { 999 - Int(draw) % 9 }
+        plan.player.press("{up}{if is_white { "" } else { down }}\t\t{rows}")
+        plan.bag.set(if is_white { :white } else { :cream }, rows)
+      }
+      :switch_every_color => {
+        plan.player.press("\t{down.repeat(4)}{right}\t")
+        plan.tastes.wants_every_color = not plan.tastes.wants_every_color
+      }
+    }
+
+    app = plan.player.app
+    expect app.setup().bag == plan.bag and app.setup().tastes == plan.tastes
+    expect plan.kept == app.batch.pages.map(page => Noted {
+      number: page.first.to_int() else panic("the catalog is small"),
+      rows: page.hat.rows(),
+      bag: page.hat.bag,
+      tastes: page.hat.tastes,
+    })
+  }
+}
+
+test "the catalog's keys work after k, and after x" {
+  var player = with_small_bag()
+  player.press("\r{keep("9")}{each("", "{keep("1")}bx{escape}")}{down}\r")
+  expect player.stripes() == "white 8"
 }
