@@ -89,10 +89,10 @@ fn batch_over_stage(edit app: App) {
 }
 
 fn quit_key(app: App) {
-  has_patterns = app.hat_to_print() is not none or not app.batch.is_empty()
-  if ui.is_pressed(:char('q'), help: if has_patterns { "quit and print" } else { "quit" }) {
-    ui.quit()
-  }
+  // A page of choices has no room for the longer words.
+  for_batch = if app.batch.is_empty() { "quit" } else { "quit & print" }
+  help = if app.hat_to_print() is none { for_batch } else { "quit and print" }
+  if ui.is_pressed(:char('q'), help: help) { ui.quit() }
 }
 
 fn drop_stray_keys(edit app: App) {

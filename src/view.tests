@@ -603,7 +603,7 @@ test "each screen names its keys" {
       "↑ ↓ scroll|← → turn|backspace back|k keep|s surprise|g go|escape back|y yarn|b batch|q quit and print",
     ),
     ("\rg", "← → move|backspace delete|enter go|escape cancel"),
-    ("\rskb", "↑ ↓ move|← → scroll|x put back|escape back|q quit and print"),
+    ("\rskb", "↑ ↓ move|← → scroll|x put back|escape back|q quit & print"),
   )
   player = after(keys)
   for help in named.split('|') { expect player.shows(help) }
@@ -1113,4 +1113,13 @@ test "the catalog's keys work after k, and after x" {
   var player = with_small_bag()
   player.press("\r{keep("9")}{each("", "{keep("1")}bx{escape}")}{down}\r")
   expect player.stripes() == "white 8"
+}
+
+test "the keys and the batch's size take no line from the previews' numbers" {
+  bag = Bag.of(Color.all[..6].map(color => (color, BallRows(999))))
+  var player = Player.on_form(bag, Tastes { hat_rows: 40, thickest: 8 }, (80, 24))
+  player.press("\rsk")
+  player.wait(1)
+  expect player.shows("1 hat in the batch") and not player.shows("…")
+  expect onlooker.portraits(player.frame)[1].caption.starts_with("No. ")
 }
