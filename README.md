@@ -2,7 +2,8 @@
 
 A toy catalog of all the baby hats that a bag of leftover yarn could make. Enter your colors, the
 rows that each will cover and a few tastes. Then browse the hats one stripe at a time, from the brim
-up, or ask for a surprise. The example bag makes 56,879,124,883 of them.
+up, or ask for a surprise. The example bag makes 56,879,124,883 of them. Keep one hat after another
+to plan a batch from the same bag.
 
     stet build
     tmp/main
@@ -14,11 +15,14 @@ cream and yellow. A wider one shows more hats at once.
 |-|-|
 | Yarn and tastes | ↑ ↓ move, and Tab changes lists. ← → change a value. In the bag's list, type a color's rows, Backspace deletes a digit, and `e` empties the bag. Enter opens the catalog. |
 | Choosing a stripe | ↑ ↓ move, and ← → go from color to color. Enter chooses the stripe. |
-| A finished hat | ← → turn to the hat before or after it, and ↑ ↓ scroll its rows. |
+| A finished hat | ← → turn to the hat before or after it, and ↑ ↓ scroll its rows. `k` keeps it: it joins the batch, its rows leave the bag, and the catalog starts again with what's left. |
 | Anywhere in the catalog | `s` picks any hat that begins with the stripes you chose. `g` goes to a hat by its number. Esc or Backspace goes back a step. From the front page only Esc does, to the yarn. `y` goes there from any page. |
+| The batch | `b` opens it from the form or the catalog. ↑ ↓ select a hat, and ← → scroll its pattern. `x` puts its rows back in the bag. Esc returns. |
 
-`q` quits. If a finished hat is on the screen, its rows are printed, with the yarn and tastes that
-its number depends on. Nothing is saved.
+`q` quits. It prints the kept hats and what's left in the bag, if you kept any, and then the finished
+hat that's showing in the catalog, if there is one. Each has its rows, and the yarn and tastes that
+its number depends on. For a kept hat, those are the ones it had when you kept it, so you may change
+the form between hats. Nothing is saved.
 
 Type or paste a hat's number on one line, as digits alone or with commas in their usual places. "No."
 or "Hat No." may come first, in any case of letters, and spaces after the dot or at either end are
@@ -30,7 +34,8 @@ The hats are counted color by color, and never listed (src/counting.stet explain
 bag answers at once. The slowest, with all 16 colors and 40 rows of very thin stripes, takes about
 half a second for a stripe, and a few seconds for a surprise, for a number or for the first turn from
 a hat. Keys wait until it's done, and so does Ctrl-C. Hold `s` to watch hats go by. Presses that
-pile up count as one, so the program is ready within about two surprises after you let go.
+pile up count as one, so the program is ready within about two surprises after you let go. With many
+colors or thin stripes, the count of what a hat would leave follows a moment after you stop at it.
 
 ## How sure is it?
 A hat is *knittable* if it's as tall as you asked, follows your tastes and uses no more of a color
@@ -38,15 +43,22 @@ than the bag holds. src/designs.stet says so for the proofs, apart from the code
 
 **Proved, for any yarn and tastes:**
 - No hat uses more of a color than the bag holds, and every finished hat is knittable.
-- Each count is exactly the number of knittable hats that begin that way: on the form, on a page, and
-  under each choice. The counts under a page's choices add up exactly to its count.
+- Each count is exactly the number of knittable hats that begin that way: on the form, on a page,
+  under each choice, and for the bag that keeping a hat would leave. The counts under a page's
+  choices add up exactly to its count.
 - Every knittable hat is in the catalog. A stripe is offered just when some such hat goes on with it.
 - With the same yarn and tastes, two hats have the same number only if they have the same stripes,
   and a hat has the same number however you reach it. Going to any number from 1 to the count gives
   the hat that has it, and other numbers are refused.
 - Opening a page or looking up a number always ends, and can't crash unless memory or stack runs out.
-- Every hat that's handed over to be drawn or printed comes from the yarn and tastes on the form, and
-  nothing in the catalog changes those. Only Esc and `y` lead from the catalog to the form.
+- Every hat that's handed over to be drawn or printed comes from the yarn and tastes on the form,
+  or else is a kept hat, in the batch or the printout. Outside the form, only `k` and `x` change the
+  yarn, and nothing changes the tastes. Only Esc and `y` lead to the form.
+- Nothing outside the form makes or loses yarn: for each color, the rows in the bag plus those in the
+  batch stay the same. Nothing on the form changes the batch.
+- Keeping adds the finished hat to the end of the batch. Putting back removes just the selected hat,
+  unless a color would pass 999 rows, and then the bag and the batch stay as they were.
+- A kept hat never changes, and its number names it with the yarn and tastes that it was kept with.
 - Choosing adds the selected stripe. A surprise begins with the stripes that you chose. The draw is
   given all of that page's numbers, whatever is selected, and you get the hat that it drew.
 
@@ -62,8 +74,12 @@ Stet's library claims of its big numbers.
 - That the selected stripe is the highlighted one, that the pictures and swatches are right, and that
   a preview is the hat whose number is under it.
 - That the printed rows read back as the hat, its number, and all of the yarn and tastes.
+- That the batch is shown and printed in order, with what's left in the bag, and that its messages are
+  right: the rows that keeping leaves, "Already in the batch." and the color that doesn't fit.
+- Which hat is selected in the batch, and where Esc returns to.
 - That the draw for a surprise can reach every remaining hat, and that each is equally likely.
-- That turning goes to the hat before or after, and doesn't search the whole catalog each time.
+- That turning goes to the hat before or after, and doesn't search the whole catalog or wait for a
+  slow count each time.
 - That a pile of `s` is one surprise, that other keys keep their order, and the wait after a held `s`.
 - That numbers stay the same from one version to the next. The proofs take the card's order of colors
   as given, so tests pin that order and some numbered hats.

@@ -9,7 +9,8 @@ import ./picture
 import ./setup_view
 
 // This runs again after every key or timer, so change the state only inside a handler, such as
-// `if ui.is_pressed(…)` or `if ui.every(…)`.
+// `if ui.is_pressed(…)` or `if ui.every(…)`. The one exception is a quick count of what a hat would
+// leave, which is worked out when it's first needed.
 pub fn show(edit app: App) {
   spec was = old app
 
