@@ -1,5 +1,8 @@
 # Notes
 
+## Open questions
+- Do you want the line "Also in the bag: red 4, sky 8" under a pattern's tastes? "Yarn to pack" has only the hat's own colors, but its number depends on the whole bag, so without the others a pattern would break rules 8 and 15. The line is there only if the hat leaves a color out. It can go if you give up finding such a hat again from its pattern alone.
+
 ## Rules that must always hold
 1. No hat uses more of a color than my bag holds.
 2. Every hat is as tall as I asked, and follows my tastes.
@@ -17,12 +20,16 @@
 14. Keeping and putting back never make or lose yarn: for each color, the rows in the bag plus those in the batch stay the same.
 15. Whatever I do later, a kept hat's number names it, with the yarn and tastes printed under it.
 16. Outside the form, only `k` and `x` change the yarn, and nothing changes the tastes. Changing the form leaves the batch alone.
+17. A hat's list of yarn to pack has each of its colors once, and the rows that it takes add up to the hat's height.
+18. A color is marked "used up" just when the hat leaves none of it.
 
 ## Other rules
 - A hat has from 8 to 40 rows, as the knitter chooses.
 - Colors come from a card of 16, so two balls of nearly the same blue count as one color unless one is entered as its neighbor on the card.
 - The four tastes are the thinnest stripe, the thickest stripe, even stripes only, and using every color.
 - A finished hat's pattern is shown on the screen at once, and printed on quitting. It isn't saved to a file, and the program won't start if its output is redirected.
+- Every pattern has "Yarn to pack:" between its rows and its tastes, with a blank line on either side. Each of the hat's colors has a line, in the order that they're first picked up from the brim, with its swatch, its name and "5 of 10 rows" or "1 of 1 row": what the hat takes, and what the bag held. A whole ball's line ends with ", used up". A kept hat's list gives the bag as it was when it was kept. At 80 by 24 no line of the list is wrapped or cut off.
+- The bag's other colors, if it has any, follow the tastes after "Also in the bag:", in the card's order. On the screen, that line never breaks between a color and its rows.
 - A hat is its rows from the brim to the crown. Stripes that touch have different colors, and a hat of one color is one stripe.
 - Every row takes the same amount of yarn, even where the crown narrows.
 - Hats are numbered from 1, by their first stripe, then their second and so on. Stripes are in the card's order of colors, and then from thin to thick.
