@@ -24,9 +24,17 @@ test "q quits, and the terminal is put back" {
 
 // What's left on the terminal once the program has given it back.
 fn printed() -> Text {
-  var screen = tui.Pane.new(100, 50, 0)
+  var screen = tui.Pane.new(100, 80, 0)
   _ = screen.push(Stdout.out.replace("\n", "\r\n"))
   screen.frame(0).text().trim()
+}
+
+// The rows of a color that the bag held, by the printed pattern, whether or not its hat uses any.
+fn printed_rows_of(name: Str) -> Int? {
+  paper = printed()
+  words = (try paper.cut_text("Yarn to pack:").1).replace(",", "").words().map(word => copy word)
+  at = try words.find(name)
+  words[if words[at - 1] == "██" { at + 3 } else { at + 1 }].to_int()
 }
 
 test "a surprise's rows stay on the terminal after quitting" {
@@ -50,7 +58,10 @@ test "what's printed has the yarn and tastes that were last on the form" {
       Rows 3-6    ██ cream  4 rows
       Rows 7-8    ██ white  2 rows
 
-    Rows used: white 4 of 4, cream 4 of 7
+    Yarn to pack:
+      ██ white  4 of 4 rows, used up
+      ██ cream  4 of 7 rows
+
     Tastes: 8 rows, in stripes of 2 to 8, even stripes only
     """
 }
@@ -94,12 +105,13 @@ test "each of the catalog's keys works straight after Esc" {
     ("\x1b[B\rsq", 0, "Rows 3-5    ██ yellow"),
     ("\x7f\x1b[B\rsq", 0, "Rows 1-3    ██ cream"),
     ("\x1b\x1b[B\rsq", 0, "Rows 1-3    ██ cream"),
-    ("y7\rsq", 0, " of 7, cream"),
+    ("y7\rsq", 0, "Hat No. "),
     ("\x03q", 130, ""),
   )
   Stdin.after(1s, "\r\rss\x1b{keys}")
   Stdin.after(2s, "\x03")
   expect main() == code and printed().contains(expected)
+  if keys.starts_with("y7") { expect printed_rows_of("white") == 7 }
 }
 
 test "a key that's pressed with Alt never changes the yarn" {
@@ -110,7 +122,7 @@ test "a key that's pressed with Alt never changes the yarn" {
   Stdin.after(2s, "\x1b{key}".repeat(4))
   Stdin.after(3s, "\x1b")
   Stdin.after(4s, "y\rsq")
-  expect main() == 0 and printed().contains(" of 16, yellow ")
+  expect main() == 0 and printed_rows_of("cream") == 16
 }
 
 test "Ctrl-C isn't a success" {
@@ -150,8 +162,12 @@ test "the batch is printed, then what's left, and then the hat on the screen" {
       Rows 1-4    ██ red    4 rows
       Rows 5-8    ██ white  4 rows
 
-    Rows used: white 4 of 8, red 4 of 8, sky 0 of 8
+    Yarn to pack:
+      ██ red    4 of 8 rows
+      ██ white  4 of 8 rows
+
     Tastes: 8 rows, in stripes of 4 to 8
+    Also in the bag: sky 8
 
     Left in the bag: white 4, red 4, sky 8
 
@@ -161,8 +177,11 @@ test "the batch is printed, then what's left, and then the hat on the screen" {
     Knit from the brim up:
       Rows 1-8    ██ sky    8 rows
 
-    Rows used: white 0 of 4, red 0 of 4, sky 8 of 8
+    Yarn to pack:
+      ██ sky    8 of 8 rows, used up
+
     Tastes: 8 rows, in stripes of 4 to 8
+    Also in the bag: white 4, red 4
     """
 }
 
@@ -171,10 +190,12 @@ test "kept hats are printed in order, each with the bag that it came from" {
   Stdin.after(1s, "\t{left.repeat(12)}\rg301,762\rkkkkkg535,426\rkg1\rkq")
   expect main() == 0
   expect printed().starts_with("Hat 1 of 3\nHat No. 301,762\n")
-  expect printed().contains("to 8\n\nHat 2 of 3\nHat No. 535,426\n")
+  expect printed()
+    .contains("to 8\nAlso in the bag: yellow 6, pink 10, teal 8\n\nHat 2 of 3\nHat No. 535,426\n")
   expect printed().contains(
-    "Rows used: cream 0 of 4, yellow 4 of 6, pink 8 of 10, sky 0 of 8, teal 4 of 8\n"
-      + "Tastes: 16 rows, in stripes of 2 to 8\n\nHat 3 of 3\nHat No. 1\n"
+    "Yarn to pack:\n  ██ pink   8 of 10 rows\n  ██ yellow 4 of 6 rows\n  ██ teal   4 of 8 rows\n\n"
+      + "Tastes: 16 rows, in stripes of 2 to 8\nAlso in the bag: cream 4, sky 8\n\n"
+      + "Hat 3 of 3\nHat No. 1\n"
   )
   expect printed().ends_with("to 8\n\nLeft in the bag: sky 4")
 }
@@ -184,7 +205,7 @@ test "emptying the bag leaves the batch alone" {
   Stdin.after(1s, "{enter_bag(12, 2, 6)}{down.repeat(4)}{left}\rg1\rkyeq")
   expect main() == 0
   expect printed().ends_with(
-    "Rows used: white 4 of 12, red 2 of 2, sky 2 of 6\n"
+    "  ██ white  4 of 12 rows\n  ██ red    2 of 2 rows, used up\n  ██ sky    2 of 6 rows\n\n"
       + "Tastes: 8 rows, in stripes of 2 to 8, using every color\n\nLeft in the bag: nothing"
   )
 }
@@ -202,9 +223,9 @@ test "49 hats are all printed" {
   Stdin.after(1s, "{enter_bag(999, 999, 0)}{tastes}\r{"sk".repeat(49)}q")
   expect main() == 0
   for place in 1..=49 { expect Stdout.out.contains("Hat {place} of 49\n") }
+  for name in ["white", "red  "] { expect printed().contains("  ██ {name}  20 of 39 rows\n") }
   expect printed().ends_with(
-    "Rows used: white 20 of 39, red 20 of 39\nTastes: 40 rows, in stripes of 1 to 1\n\n"
-      + "Left in the bag: white 19, red 19"
+    " 20 of 39 rows\n\nTastes: 40 rows, in stripes of 1 to 1\n\nLeft in the bag: white 19, red 19"
   )
 }
 

@@ -1,11 +1,11 @@
 // A finished hat, written out for knitting.
 import extra/tui { Run, Style }
 import ./catalog { Page }
-import ./hat { Hat }
 import ./numerals
+import ./packing { Ball }
 import ./picture
 import ./tastes { Tastes }
-import ./yarn { Bag }
+import ./yarn { Bag, Color }
 
 // Returns the pattern's lines. It ends with the yarn and tastes, which the hat's number depends on.
 pub fn lines(page: Page) -> List<List<Run>> {
@@ -14,21 +14,28 @@ pub fn lines(page: Page) -> List<List<Run>> {
   var knitted = 0
   for stripe in page.hat.stripes {
     rows = row_range(knitted + 1, knitted + stripe.rows)
-    out.push([
-      Run { text: "  {rows.pad_end(11)} " },
-      picture.swatch(stripe.color),
-      Run { text: " {stripe.color.name.pad_end(6)} {stripe.rows.with_noun("row", "rows")}" },
-    ])
+    out.push(
+      color_line("  {rows.pad_end(11)} ", stripe.color, stripe.rows.with_noun("row", "rows"))
+    )
     knitted += stripe.rows
   }
 
+  out.append([[], plain("Yarn to pack:")])
+  for ball in packing.balls_for(page.hat) { out.push(color_line("  ", ball.color, share_of(ball))) }
+  out.append([[], plain("Tastes: {in_words(page.hat.tastes)}")])
+
+  // These aren't packed, but the number would name another hat without them.
+  spare = packing.spare_colors(page.hat)
+  if not spare.is_empty() {
+    out.push(plain("Also in the bag: {amounts(page.hat.bag, spare)}"))
+  }
+
   out
-    + [[], plain("Rows used: {yarn_used(page.hat)}"), plain("Tastes: {in_words(page.hat.tastes)}")]
 }
 
 pub fn left_in_bag(bag: Bag) -> Text {
-  balls = bag.colors().map(color => "{color.name} {bag.rows_of(color)}")
-  "Left in the bag: {if balls.is_empty() { "nothing" } else { balls.join(", ") }}"
+  colors = bag.colors()
+  "Left in the bag: {if colors.is_empty() { "nothing" } else { amounts(bag, colors) }}"
 }
 
 pub fn plain(take text: Text) -> List<Run> { [Run { text }] }
@@ -37,10 +44,17 @@ fn row_range(first: Int, last: Int) -> Text {
   if first == last { "Row {first}" } else { "Rows {first}-{last}" }
 }
 
-fn yarn_used(hat: Hat) -> Text {
-  hat.bag.colors()
-    .map(color => "{color.name} {hat.rows_used(color)} of {hat.bag.rows_of(color)}")
-    .join(", ")
+fn color_line(take before: Text, color: Color, after: Str) -> List<Run> {
+  [Run { text: before }, picture.swatch(color), Run { text: " {color.name.pad_end(6)} {after}" }]
+}
+
+fn share_of(ball: Ball) -> Text {
+  share = "{ball.taken} of {ball.held.with_noun("row", "rows")}"
+  if ball.is_used_up() { "{share}, used up" } else { share }
+}
+
+fn amounts(bag: Bag, colors: [Color]) -> Text {
+  colors.map(color => "{color.name} {bag.rows_of(color)}").join(", ")
 }
 
 fn in_words(wanted: Tastes) -> Text {

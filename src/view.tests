@@ -316,6 +316,7 @@ const no_such_hat = "No hat has that number."
 // The stripes in the pattern that's on the screen.
 fn Player.stripes(self) -> Text {
   @screen.lines()
+    .filter(line => line.contains(" Row"))
     .filter_map(line => line.cut_text("██ ").1)
     .filter(rest => rest.contains(" row"))
     .map(rest => rest.words().list()[..2].join(" "))
@@ -876,7 +877,7 @@ test "the last hat starts selected, and the picture and the pattern follow the s
   expect ui.highlighted_text(player.frame).contains("Hat 2:") and not player.shows(no_hat_left)
   expect player.stripes() == "pink 4, yellow 4, pink 4, teal 4"
   player.press(up)
-  expect player.stripes() == "cream 6, sky 4, cream 6" and player.shows("cream 12 of 16")
+  expect player.stripes() == "cream 6, sky 4, cream 6" and player.shows("cream 12 of 16 rows")
   expect onlooker.kept_portrait(player.frame) == rows_of([(:cream, 6), (:sky, 4), (:cream, 6)])
 }
 
@@ -930,7 +931,7 @@ test "each of 49 tall hats can be selected, seen and read to its end" {
     expect ui.highlighted_text(player.frame).contains("Hat {at + 1}: 40 rows")
     expect onlooker.kept_portrait(player.frame) == rows
     expect player.read_pattern() == List.filled_by(40, row => "Row {row + 1} ██ {rows[row].name}")
-    expect player.shows("white 20 of {999 - 20 * at},") and player.shows("Tastes: 40 rows")
+    expect player.shows("white 20 of {999 - 20 * at} rows") and player.shows("Tastes: 40 rows")
     player.press(up)
   }
 }
@@ -979,8 +980,9 @@ test "a catalog starts again only if the yarn has changed" {
 
   printed = printout.lines(player.app).map(line => tui.format_runs(line, :plain))
   expect printed[0] == "Hat 1 of 1" and printed[1] == "Hat No. 535,426"
-  expect printed.has(
-    "Rows used: cream 0 of 4, yellow 4 of 6, pink 8 of 10, sky 0 of 8, teal 4 of 8"
+  expect printed.join("\n").contains(
+    "Yarn to pack:\n  ██ pink   8 of 10 rows\n  ██ yellow 4 of 6 rows\n  ██ teal   4 of 8 rows\n\n"
+      + "Tastes: 16 rows, in stripes of 2 to 8\nAlso in the bag: cream 4, sky 8\n"
   )
 }
 

@@ -28,9 +28,10 @@ fn main() {
   hats.press("s")
   hats.wait_for("Rows 1-2    ██ cream")
 
-  (right, left) = ("\x1b[C", "\x1b[D")
+  (down, right, left) = ("\x1b[B", "\x1b[C", "\x1b[D")
   hats.open_slowest_catalog()
   check_turning(edit hats, "s", left.repeat(20) + right.repeat(40))
+  hats.press(down.repeat(10))  // With its yarn to pack, the pattern is taller than the screen.
   hats.wait_for("Tastes: 40 rows")
   check_turning(edit hats, "g1\r", right.repeat(14))
   hats.wait_for("Hat No. 15 ")
