@@ -79,7 +79,7 @@ fn selected_pattern(batch: Batch, at: Size, width: Int, step: Int) {
 
 fn summary(form: Setup, review: Review, width: Int) {
   ui.separator()
-  ui.text(wrap_list(pattern.left_in_bag(form.bag), width))
+  ui.text(pattern.wrap_list(pattern.left_in_bag(form.bag), width))
   if form.count.is_zero() {
     ui.label("What's left makes no hat.", style: Style { bold: true })
   }
@@ -89,18 +89,4 @@ fn summary(form: Setup, review: Review, width: Int) {
   }
 
   footer.keys([("↑ ↓", "move"), ("← →", "scroll the pattern")])
-}
-
-// Breaks lines only after commas, so that a color stays with its rows.
-fn wrap_list(text: Str, width: Int) -> Text {
-  var lines = List<Text>()
-  for item in text.replace(", ", ",\n").split('\n') {
-    if edit lines.last() is some(line) and line.size + 1 + item.size <= width {
-      line.add(" {item}")
-    } else {
-      lines.push(item)
-    }
-  }
-
-  lines.join("\n")
 }

@@ -248,6 +248,11 @@ fn leftover_note(hat: Hat, count: Integer?, width: Int) -> Text {
 
 pub fn pattern_lines(page: Page, width: Int) {
   for line in pattern.lines(page) {
-    if line is [run] { paragraph(run.text, width, run.style) } else { ui.styled_text(line) }
+    match line {
+      [run] if run.text.starts_with(pattern.spare_heading) =>
+        ui.text(pattern.wrap_list(run.text, width))
+      [run] => paragraph(run.text, width, run.style)
+      else => ui.styled_text(line)
+    }
   }
 }

@@ -7,6 +7,8 @@ import ./picture
 import ./tastes { Tastes }
 import ./yarn { Bag, Color }
 
+pub const spare_heading = "Also in the bag:"
+
 // Returns the pattern's lines. It ends with the yarn and tastes, which the hat's number depends on.
 pub fn lines(page: Page) -> List<List<Run>> {
   title = Run { text: "Hat No. {numerals.exact(page.first)}", style: Style { bold: true } }
@@ -27,7 +29,7 @@ pub fn lines(page: Page) -> List<List<Run>> {
   // These aren't packed, but the number would name another hat without them.
   spare = packing.spare_colors(page.hat)
   if not spare.is_empty() {
-    out.push(plain("Also in the bag: {amounts(page.hat.bag, spare)}"))
+    out.push(plain("{spare_heading} {amounts(page.hat.bag, spare)}"))
   }
 
   out
@@ -36,6 +38,20 @@ pub fn lines(page: Page) -> List<List<Run>> {
 pub fn left_in_bag(bag: Bag) -> Text {
   colors = bag.colors()
   "Left in the bag: {if colors.is_empty() { "nothing" } else { amounts(bag, colors) }}"
+}
+
+// Breaks lines only after commas, so that a color stays with its rows.
+pub fn wrap_list(text: Str, width: Int) -> Text {
+  var lines = List<Text>()
+  for item in text.replace(", ", ",\n").split('\n') {
+    if edit lines.last() is some(line) and line.size + 1 + item.size <= width {
+      line.add(" {item}")
+    } else {
+      lines.push(item)
+    }
+  }
+
+  lines.join("\n")
 }
 
 pub fn plain(take text: Text) -> List<Run> { [Run { text }] }

@@ -1125,3 +1125,30 @@ test "the keys and the batch's size take no line from the previews' numbers" {
   expect player.shows("1 hat in the batch") and not player.shows("…")
   expect onlooker.portraits(player.frame)[1].caption.starts_with("No. ")
 }
+
+// The lines that are in sight in the pattern, without the border, the scrollbar or the picture.
+fn Player.pattern_lines(self) -> List<Text> {
+  var lines = @screen.lines().filter_map(line => line.strip_prefix("│ ")), width = @frame.columns
+
+  // In the batch, the pattern is between two rules, and as wide as they are.
+  if lines.first_where(line => line.starts_with("──")) is some(rule) {
+    width = rule.count("─")
+    lines = copy lines.split_where(line => line.starts_with("──"))[1]
+  }
+
+  lines.map(line => {
+    chars = line.char_list().first_items(width).map(char => "{char}")
+    copy chars.split_where(char => char == "│" or char == "┃")[0].join("").trim_end()
+  })
+}
+
+test "a color that a hat leaves out stays on one line with its rows" {
+  bag = Bag.of(Color.all.map(color => (color, BallRows(999))))
+  var player = Player.on_form(bag, Tastes { hat_rows: each(8, 28, 40), thinnest: 8 }, (80, 24))
+  player.press("\rg1\r" + each(down.repeat(20), "kb{right.repeat(5)}"))
+  rows = (player.app.hat_to_print() else player.app.batch.pages[0]).hat.rows()
+  lines = player.pattern_lines()
+  for color in Color.all {
+    expect lines.any(line => line.contains("{color.name} 999")) == not rows.has(color)
+  }
+}
