@@ -3,6 +3,7 @@ import sockets { FakeSignals }
 import system { FakeEnv, FakeLog, FakeStdin, FakeStdout }
 import unix { FakeTerminal }
 import ./fakes { EveryByte }
+import ./yarn { Color }
 
 with Env = FakeEnv.new(),
   Log = FakeLog.new(),
@@ -226,6 +227,82 @@ test "49 hats are all printed" {
   for name in ["white", "red  "] { expect printed().contains("  ██ {name}  20 of 39 rows\n") }
   expect printed().ends_with(
     " 20 of 39 rows\n\nTastes: 40 rows, in stripes of 1 to 1\n\nLeft in the bag: white 19, red 19"
+  )
+}
+
+test "the yarn to pack is printed in the order that it's picked up" {
+  run_as_written()
+  Stdin.after(1s, "\rg50,963,211,378\rq")
+  expect main() == 0 and not printed().contains("Rows used")
+  expect printed().cut_text("██ teal   3 rows\n\n").1 == """
+    Yarn to pack:
+      ██ teal   7 of 8 rows
+      ██ pink   5 of 10 rows
+      ██ cream  8 of 16 rows
+      ██ yellow 5 of 6 rows
+      ██ sky    3 of 12 rows
+
+    Tastes: 28 rows, in stripes of 2 to 8
+    """
+}
+
+test "each kept hat's yarn to pack is from the bag as it was then" {
+  run_as_written()
+  Stdin.after(1s, "{enter_bag(12, 1, 6)}{down}{left}\rg1,217\rkg38\rkq")
+  expect main() == 0
+  expect printed() == """
+    Hat 1 of 2
+    Hat No. 1,217
+
+    Knit from the brim up:
+      Rows 1-3    ██ sky    3 rows
+      Row 4       ██ red    1 row
+      Rows 5-8    ██ white  4 rows
+
+    Yarn to pack:
+      ██ sky    3 of 6 rows
+      ██ red    1 of 1 row, used up
+      ██ white  4 of 12 rows
+
+    Tastes: 8 rows, in stripes of 1 to 8
+
+    Hat 2 of 2
+    Hat No. 38
+
+    Knit from the brim up:
+      Rows 1-2    ██ white  2 rows
+      Rows 3-5    ██ sky    3 rows
+      Rows 6-8    ██ white  3 rows
+
+    Yarn to pack:
+      ██ white  5 of 8 rows
+      ██ sky    3 of 3 rows, used up
+
+    Tastes: 8 rows, in stripes of 1 to 8
+
+    Left in the bag: white 3
+    """
+}
+
+test "a hat of all 16 colors has a line of yarn to pack for each" {
+  set_time_limit(120s)
+  run_as_written()
+  right = "\x1b[C"
+  tastes = "{right.repeat(12)}{down}{left}{down}{left.repeat(5)}{down}{down}{right}"
+  Stdin.after(1s, "{"3{down}".repeat(16)}\t{tastes}\rg1\rq")
+  expect main() == 0
+  list = Color.all.map(color => {
+    share = if color is :green | :brown | :gray | :black {
+      "1 of 3 rows"
+    } else {
+      "3 of 3 rows, used up"
+    }
+
+    "  ██ {color.name.pad_end(6)} {share}\n"
+  })
+
+  expect printed().ends_with(
+    "\n\nYarn to pack:\n{list.join("")}\nTastes: 40 rows, in stripes of 1 to 3, using every color"
   )
 }
 
