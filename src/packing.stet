@@ -51,6 +51,8 @@ pub fn balls_for(hat: Hat) -> List<Ball> {
 
     invariant balls.sum(ball => ball.taken) == height(hat.stripes[..at])
     invariant every ball in balls { first_use(hat.stripes, ball.color) < at }
+
+    // A new color is first used by this stripe, so it belongs after all the others.
     invariant every j in 0..balls.size, i in 0..j {
       first_use(hat.stripes, balls[i].color) < first_use(hat.stripes, balls[j].color)
     }
