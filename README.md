@@ -24,6 +24,11 @@ hat that's showing in the catalog, if there is one. Each has its rows, and the y
 its number depends on. For a kept hat, those are the ones it had when you kept it, so you may change
 the form between hats. Nothing is saved.
 
+Every pattern, on the screen or printed, lists its "Yarn to pack": each of the hat's colors in the
+order that you pick them up, with the rows that it takes and those that the bag held, and "used up"
+if it takes the whole ball. Colors that the hat leaves out follow its tastes, after "Also in the
+bag:". They needn't be packed, but you need them on the form to find the hat by its number.
+
 Type or paste a hat's number on one line, as digits alone or with commas in their usual places. "No."
 or "Hat No." may come first, in any case of letters, and spaces after the dot or at either end are
 ignored. Anything else is refused, such as 50,963,21,378, which has lost a digit. But a slip that
@@ -59,6 +64,10 @@ than the bag holds. src/designs.stet says so for the proofs, apart from the code
 - Keeping adds the finished hat to the end of the batch. Putting back removes just the selected hat,
   unless a color would pass 999 rows, and then the bag and the batch stay as they were.
 - A kept hat never changes, and its number names it with the yarn and tastes that it was kept with.
+- A hat's yarn to pack has each of its colors once and no other, in the order that they're first
+  picked up. Each has the rows that the hat takes and those that its bag held, and the rows taken
+  add up to the hat's height. A ball counts as used up just when the hat leaves none of it. The
+  colors that are left out are exactly the rest of the bag. Writing these as lines is only tested.
 - Choosing adds the selected stripe. A surprise begins with the stripes that you chose. The draw is
   given all of that page's numbers, whatever is selected, and you get the hat that it drew.
 
@@ -74,6 +83,8 @@ Stet's library claims of its big numbers.
 - That the selected stripe is the highlighted one, that the pictures and swatches are right, and that
   a preview is the hat whose number is under it.
 - That the printed rows read back as the hat, its number, and all of the yarn and tastes.
+- That the yarn to pack is worded and set out as it should be, with ", used up" on the right lines,
+  and that each of its lines can be read whole at 80 by 24, on a finished hat and in the batch.
 - That the batch is shown and printed in order, with what's left in the bag, and that its messages are
   right: the rows that keeping leaves, "Already in the batch." and the color that doesn't fit.
 - Which hat is selected in the batch, and where Esc returns to.
