@@ -48,31 +48,32 @@ than the bag holds. src/designs.stet says so for the proofs, apart from the code
 
 **Proved, for any yarn and tastes:**
 - No hat uses more of a color than the bag holds, and every finished hat is knittable.
-- Each count is exactly the number of knittable hats that begin that way: on the form, on a page,
-  under each choice, and for the bag that keeping a hat would leave. The counts under a page's
-  choices add up exactly to its count.
+- Each count is exactly the number of knittable hats: in the whole catalog, after the stripes that you
+  chose, under each next stripe, and from the bag that keeping a hat would leave. The counts under the
+  next stripes add up exactly to the current count.
 - Every knittable hat is in the catalog. A stripe is offered just when some such hat goes on with it.
 - With the same yarn and tastes, two hats have the same number only if they have the same stripes,
   and a hat has the same number however you reach it. Going to any number from 1 to the count gives
   the hat that has it, and other numbers are refused.
 - Opening a page or looking up a number always ends, and can't crash unless memory or stack runs out.
-- Every hat that's handed over to be drawn or printed comes from the yarn and tastes on the form,
-  or else is a kept hat, in the batch or the printout. Outside the form, only `k` and `x` change the
-  yarn, and nothing changes the tastes. Only Esc and `y` lead to the form.
+- Every hat that's shown or printed comes from the yarn and tastes on the form, or is one you kept.
+- Outside the form, only `k` and `x` change the yarn, and nothing changes the tastes. Only Esc and `y`
+  lead to the form. Alt with another key can count as Esc and then that key.
 - Nothing outside the form makes or loses yarn: for each color, the rows in the bag plus those in the
   batch stay the same. Nothing on the form changes the batch.
 - Keeping adds the finished hat to the end of the batch. Putting back removes just the selected hat,
   unless a color would pass 999 rows, and then the bag and the batch stay as they were.
 - A kept hat never changes, and its number names it with the yarn and tastes that it was kept with.
 - A hat's yarn to pack has each of its colors once and no other, in the order that they're first
-  picked up. Each has the rows that the hat takes and those that its bag held, and the rows taken
-  add up to the hat's height. A ball counts as used up just when the hat leaves none of it. The
-  colors that are left out are exactly the rest of the bag. Writing these as lines is only tested.
-- Choosing adds the selected stripe. A surprise begins with the stripes that you chose. The draw is
-  given all of that page's numbers, whatever is selected, and you get the hat that it drew.
+  picked up. The colors that are left out are exactly the rest of the bag.
+- Each color to pack has the rows that the hat takes and those that its bag held, and the rows taken
+  add up to the hat's height. A ball counts as used up just when the hat leaves none of it.
+- Choosing adds the selected stripe. A surprise is drawn from all the hats that begin with the stripes
+  you chose, whatever is selected. That the draw is fair is only tested.
 
-The proofs stop at those hats and numbers, before they become text or a picture. They rely on what
-Stet's library claims of its big numbers.
+The proofs cover the hats and numbers inside the program. Reading what you type, and turning those
+hats and numbers into text and pictures, are only tested. The proofs also rely on what Stet's library
+claims of its big numbers.
 
 **Only tested:**
 - That the keys do what the table says, and that the form takes and shows what you type.
@@ -85,8 +86,9 @@ Stet's library claims of its big numbers.
 - That the printed rows read back as the hat, its number, and all of the yarn and tastes.
 - That the yarn to pack is worded and set out as it should be, with ", used up" on the right lines,
   and that each of its lines can be read whole at 80 by 24, on a finished hat and in the batch.
-- That the batch is shown and printed in order, with what's left in the bag, and that its messages are
-  right: the rows that keeping leaves, "Already in the batch." and the color that doesn't fit.
+- That every kept hat is shown and printed, in order, with what's left in the bag.
+- That the batch's messages are right: the rows that keeping leaves, "Already in the batch." and the
+  color that doesn't fit.
 - Which hat is selected in the batch, and where Esc returns to.
 - That the draw for a surprise can reach every remaining hat, and that each is equally likely.
 - That turning goes to the hat before or after, and doesn't search the whole catalog or wait for a
@@ -96,7 +98,8 @@ Stet's library claims of its big numbers.
   as given, so tests pin that order and some numbered hats.
 
 **Checked at run time:** only the indexes, sums and preconditions in the code around the catalog, such
-as the screens. If one failed there, that key would be undone.
+as the screens and the printout. If one failed on a screen, that key would be undone. If one failed
+after `q`, the printout would be lost.
 
 Tests also compare the counts with a plain list of every hat and with a count by rows, in case the
 proofs' idea of a hat is wrong.
