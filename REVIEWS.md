@@ -36,3 +36,39 @@ These look deliberate, but could hurt a knitter.
   digit, 50,963,211,378 opens No. 963,211,378.
 - **A held arrow on the form runs on after it's let go,** with the slowest yarn and tastes above.
   Holding ← on a color for 5 seconds kept the program busy for nearly 6 more.
+
+## 2027-01-09, of 0cdb5f6
+No new bug. The code is the same as in the last review, and its Ctrl-H bug is still there.
+
+### What I tried
+All of it was on the built program, in tmux, and was chosen to go where the last review didn't.
+- The ticket's six cases.
+- 100 random bags of 3 to 16 colors, with hats of 8 to 40 rows, some with even stripes or every color,
+  on screens from 80 by 24 to 200 by 60. In the 69 that opened a catalog, nothing was cut off, each
+  row of the last kept hat could be scrolled to, and the printed rows, yarn to pack and bags added up.
+- 45 printed patterns, each entered in a fresh run from nothing but its own text. Each came back the same.
+- 60 random sessions with clicks, the wheel, Home, End, Page Up, Page Down and Shift-Tab, each sent
+  once key by key and once in a single pile. Both ways gave the same printout and last screen, apart
+  from the random previews.
+- 500 surprises among 20 hats. All came up, about equally often (chi-squared 12.4).
+- Pastes in "Go to" with line breaks, tabs and invisible characters. None opened a wrong hat.
+- Ctrl-Z, a resize and `fg` with a hat in the batch, SIGTERM, SIGHUP, SIGINT, `NO_COLOR`, the C
+  locale, and 256 colors, in which the 16 swatches all differ.
+- Keys while the slowest previews are drawn, 250 columns wide. They were answered in about 0.3
+  seconds, and the program was idle once the previews were done.
+
+### For the owner to decide
+These look deliberate or follow from NOTES.md, but could hurt a knitter.
+- **Going back to the form always lands in the bag's list,** even if you left from the tastes. Press
+  Tab, →, Enter, `y` and → again. The first → made the hat taller, but the second adds a row of white
+  to the bag. The highlight does show where you are, but trying one taste after another invites it.
+- **`e` and `x` act at once, and can't be undone.** One `e` on the form wipes all 16 amounts. A hat
+  that's put back takes its number and its bag off the screen, and both are needed to find it again.
+- **`q` from the batch doesn't print the hat behind it.** Press Enter, `s`, `b` and `q`, and nothing is
+  printed, so the surprise is lost.
+- **A hangup loses the batch,** as Ctrl-C does, so closing the window or a dropped connection would.
+- **Typing the whole bag in again after `k` counts the kept yarn twice.** With white 20 and red 20, 8
+  rows and stripes of 4 to 4, keep No. 1, type 20 for both again, and put the hat back. The bag has 24
+  of each. The form says "1 hat in the batch", but not that its rows have been taken off.
+- **The form ignores some input without saying so.** Typing 1200 leaves 120 rows, and a pasted 24
+  changes nothing.
