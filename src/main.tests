@@ -1,7 +1,7 @@
 // These tests run the real main on a fake terminal. Time is simulated, so waiting takes no time.
 import sockets { FakeSignals }
 import system { FakeEnv, FakeLog, FakeStdin, FakeStdout }
-import unix { FakeTerminal }
+import unix { FakeTerminal, SignalKind }
 import ./fakes { EveryByte }
 import ./yarn { Color }
 
@@ -129,7 +129,7 @@ test "a key that's pressed with Alt never changes the yarn" {
 test "Ctrl-C isn't a success" {
   run_as_written()
   Stdin.after(1s, "\x03")
-  expect main() == 130
+  expect main() == 130 and printed() == ""
 }
 
 test "the terminal is put back after SIGTERM" {
@@ -306,8 +306,56 @@ test "a hat of all 16 colors has a line of yarn to pack for each" {
   )
 }
 
-test "Ctrl-C doesn't print the batch" {
+// White 20 and red 20, with a hat of 8 rows in stripes of 4 to 4.
+fn enter_small_bag() -> Text {
+  "{enter_bag(20, 20, 0)}{down}\x1b[C\x1b[C{down}{left.repeat(4)}"
+}
+
+fn keep_first_and_go_to_second() -> Text { "{enter_small_bag()}\rg1\rkg2\r" }
+
+const first_hat_kept = """
+  Hat 1 of 1
+  Hat No. 1
+
+  Knit from the brim up:
+    Rows 1-4    ██ white  4 rows
+    Rows 5-8    ██ red    4 rows
+
+  Yarn to pack:
+    ██ white  4 of 20 rows
+    ██ red    4 of 20 rows
+
+  Tastes: 8 rows, in stripes of 4 to 4
+
+  Left in the bag: white 16, red 16
+  """
+
+const second_hat_not_kept = """
+  Not in the batch:
+  Hat No. 2
+
+  Knit from the brim up:
+    Rows 1-4    ██ red    4 rows
+    Rows 5-8    ██ white  4 rows
+
+  Yarn to pack:
+    ██ red    4 of 16 rows
+    ██ white  4 of 16 rows
+
+  Tastes: 8 rows, in stripes of 4 to 4
+  """
+
+test "Ctrl-C prints the batch and the finished hat" {
   run_as_written()
-  Stdin.after(1s, "\rsk\x03")
-  expect main() == 130 and printed() == ""
+  Stdin.after(1s, "{keep_first_and_go_to_second()}{each("", "g1")}\x03")
+  expect main() == 130 and printed() == "{first_hat_kept}\n\n{second_hat_not_kept}"
+}
+
+test "SIGINT and SIGTERM print them too, and the program ends by that signal" {
+  run_as_written()
+  signal = each(SignalKind.int, SignalKind.term)
+  Stdin.after(1s, keep_first_and_go_to_second())
+  Signals.after(2s, signal)
+  _ = main()
+  expect Signals.exit_signal == signal and printed() == "{first_hat_kept}\n\n{second_hat_not_kept}"
 }
