@@ -359,3 +359,42 @@ test "SIGINT and SIGTERM print them too, and the program ends by that signal" {
   _ = main()
   expect Signals.exit_signal == signal and printed() == "{first_hat_kept}\n\n{second_hat_not_kept}"
 }
+
+table Step | keys: Str {
+  enter    | "\r"
+  surprise | "\rs"
+  keep     | "\rsk"
+  batch    | "b"
+  put_back | "bx"
+  escape   | "\x1b"
+  yarn     | "y"
+}
+
+type Leaving = key(Str) | signal(SignalKind)
+
+// Runs the program afresh with the small bag, and returns what it prints.
+fn printed_after(keys: Str, leaving: Leaving) -> Text {
+  with Random = EveryByte {},
+      Signals = FakeSignals.new(),
+      Stdin = FakeStdin { input: [], stays_open: true },
+      Stdout, Console = FakeStdout.new() {
+    Stdin.after(1s, "{enter_small_bag()}{keys}")
+    match leaving {
+      :key(key) => Stdin.after(2s, key)
+      :signal(signal) => Signals.after(2s, signal)
+    }
+
+    _ = main()
+    printed()
+  }
+}
+
+test "on any screen, Ctrl-C, SIGINT and SIGTERM print just what q does" (steps: [Step; 5]) {
+  set_time_limit(120s)
+  run_as_written()
+  keys = steps.map(step => step.keys).join("")
+  by_q = printed_after(keys, :key("q"))
+  for leaving in [Leaving.key("\x03"), :key("g\x03"), :signal(:int), :signal(:term)] {
+    expect printed_after(keys, leaving) == by_q
+  }
+}
