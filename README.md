@@ -22,7 +22,11 @@ cream and yellow. A wider one shows more hats at once.
 `q` quits. It prints the kept hats and what's left in the bag, if you kept any, and then the finished
 hat that's showing in the catalog, if there is one. Each has its rows, and the yarn and tastes that
 its number depends on. For a kept hat, those are the ones it had when you kept it, so you may change
-the form between hats. Nothing is saved.
+the form between hats.
+
+Ctrl-C quits and prints just the same, even in "Go to", and so do SIGINT and SIGTERM. Press it once,
+since another while it's printing cuts the printout short. Nothing is saved, so a hangup loses the
+batch, as when you close the window or your connection drops.
 
 Every pattern, on the screen or printed, lists its "Yarn to pack": each of the hat's colors in the
 order that you pick them up, with the rows that it takes and those that the bag held, and "used up"
@@ -99,7 +103,7 @@ claims of its big numbers.
 
 **Checked at run time:** only the indexes, sums and preconditions in the code around the catalog, such
 as the screens and the printout. If one failed on a screen, that key would be undone. If one failed
-after `q`, the printout would be lost.
+after quitting, the printout would be lost.
 
 Tests also compare the counts with a plain list of every hat and with a count by rows, in case the
 proofs' idea of a hat is wrong.

@@ -398,3 +398,12 @@ test "on any screen, Ctrl-C, SIGINT and SIGTERM print just what q does" (steps: 
     expect printed_after(keys, leaving) == by_q
   }
 }
+
+test "a hangup or SIGQUIT prints nothing, and ends the program by that signal" {
+  run_as_written()
+  signal = each(SignalKind.hup, SignalKind.quit)
+  Stdin.after(1s, "\rsk")
+  Signals.after(2s, signal)
+  _ = main()
+  expect Signals.exit_signal == signal and printed() == ""
+}
