@@ -18,5 +18,5 @@ fn main() {
   hats.wait_for("Hat 1998: 8 rows")
   hats.press("q")
   hats.wait_for("Hat 1998 of 1998")
-  hats.expect_exit(0)
+  hats.expect_end(:exited(0))
 }

@@ -25,6 +25,6 @@ fn main() {
   _ = hats.hold("s", 5)
   let_go = Clock.monotonic()
   hats.press("\x03")
-  hats.expect_exit(130)
+  hats.expect_end(:exited(130))
   check_wait(Clock.monotonic() - let_go, one_surprise)
 }

@@ -2,6 +2,7 @@
 import exec
 import settings
 import tasks
+import unix { SignalKind }
 import extra/tui
 
 // `screen` is a terminal emulator, on which the program's output is played.
@@ -29,6 +30,10 @@ pub fn Program.start() -> Program {
 pub fn Program.press(self, keys: Str) {
   terminal = Exec.stream(@child, :input) else panic("it has no terminal")
   terminal.add(keys.bytes)
+}
+
+pub fn Program.send_signal(self, signal: SignalKind) {
+  if Exec.signal(@child, signal, false) is not :done { panic("it couldn't be sent {signal.name}") }
 }
 
 // Waits for more output, and returns none if the program has ended.
@@ -80,10 +85,9 @@ pub fn Program.open_slowest_catalog(edit self) {
   @wait_for("{slowest_count} hats in all")
 }
 
-pub fn Program.expect_exit(self, code: Int) {
+pub fn Program.expect_end(self, expected: exec.StopResult) {
   // Read to the end, since it can't end while the terminal's buffer is full.
   while @next_output(60s) is not none {}
-  if not (exec.wait_for_end(@child) is :exited(actual) and actual == code) {
-    panic("it didn't exit with {code}")
-  }
+  actual = exec.wait_for_end(@child)
+  if actual != expected { panic("it ended with {actual}, and not {expected}") }
 }

@@ -41,5 +41,5 @@ fn main() {
   check_short_turns(edit hats, right + left)
   hats.wait_for("Keeping it leaves 15,944 rows, and {slowest_count} hats to choose from.")
   hats.press("q")
-  hats.expect_exit(0)
+  hats.expect_end(:exited(0))
 }
