@@ -53,6 +53,6 @@ None.
 - `x` changes nothing if a color would pass 999 rows, and names the first such color on the card. The message stays until another hat is selected or the batch is closed.
 - Esc from the batch returns to the screen as it was left. If the yarn has changed, a catalog starts at its front page, or gives way to the form if it has no hat by then. A batch that `k` opened counts as opened from the catalog.
 - With any hats kept, `q` prints them and what's left in the bag. A finished hat that's showing in the catalog follows under "Not in the batch:", even if it has a twin there. One that the batch covers isn't showing.
-- The exit status is 0 after `q` and 130 after Ctrl-C. After a signal, the program ends by that signal. SIGHUP and SIGQUIT print nothing.
+- The exit status is 0 after `q` and 130 after Ctrl-C. After a signal, the program ends by that signal. SIGHUP and SIGQUIT print nothing. A signal waits for keys that have piled up, but after a minute, or at a second SIGINT, it ends the program without printing.
 - Presses of `s` that pile up, one straight after another, count as one, except as text in the dialog. No other key is lost or taken out of order, and a key after `s` acts on the hat that it picked.
 - A terminal sends Alt and a key just as it sends an Esc and a key that piled up, so both are read as Esc and then the key, even in the dialog. But on the form, a key that would change a value is ignored if it arrives together with Esc, so that Alt-Backspace in the catalog or the batch can't reach the yarn.

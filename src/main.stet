@@ -15,8 +15,9 @@ import ./view
 // Browses every striped baby hat that a bag of leftover yarn could make.
 data Options is cli.Cli {}
 
-// How long the program has to finish after a signal such as SIGTERM.
-const time_to_stop = 5s
+// How long the program has to finish after a signal such as SIGTERM. Keys that have piled up are
+// handled first, and if they outlast this, nothing is printed.
+const time_to_stop = 1m
 
 // Takes over the terminal, runs the view until it ends, and then puts the terminal back.
 // Returns the signal that stopped it too, if one did.
