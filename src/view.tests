@@ -1185,8 +1185,7 @@ test "the yarn to pack follows the hat's order, and marks a ball that's used up"
 }
 
 test "after x, the selected hat's yarn to pack is still from its own bag" {
-  tastes = Tastes { hat_rows: 8, thinnest: 4, thickest: 4 }
-  var player = Player.on_form(Bag.of([(:white, 20), (:red, 20)]), tastes, (80, 24))
+  var player = with_white_and_red()
   player.press("\r{keep("1")}{keep("2")}{keep("1")}{keep("2")}b{up}{up}x")
   expect ui.highlighted_text(player.frame) == "Hat 2: 8 rows, No. 1"
   expect player.yarn_to_pack() == ["  ██ white  4 of 12 rows", "  ██ red    4 of 12 rows"]
@@ -1227,4 +1226,29 @@ test "all 16 lines of yarn to pack can be scrolled to, even in the fullest batch
   for color in Color.all {
     expect seen.has("  ██ {color.name.pad_end(6)} {rows.count(row => row == color)} of 999 rows")
   }
+}
+
+test "the form comes back in the list and on the line that were left" {
+  var player = after("\t{right}\r")
+  player.press(each("y", escape))
+  player.press(right)
+  expect player.app.setup().tastes.hat_rows == 30 and player.app.setup().bag.rows_of(:white) == 0
+  expect player.shows("299,735,934,047 hats")
+  expect after("{down}\ry{right}").app.setup().bag.rows_of(:cream) == 17
+}
+
+// This makes 2 hats, each of which takes 4 rows of both colors.
+fn with_white_and_red() -> Player {
+  tastes = Tastes { hat_rows: 8, thinnest: 4, thickest: 4 }
+  Player.on_form(Bag.of([(:white, 20), (:red, 20)]), tastes, (80, 24))
+}
+
+test "the form keeps its place when a hat is kept or put back" {
+  var player = with_white_and_red()
+  player.press("\t{down}{down}\r{keep("1")}y{right}")
+  expect player.app.setup().tastes.thickest == 5
+  expect player.app.setup().bag == Bag.of([(:white, 16), (:red, 16)])
+  player.press("\rbx{escape}y{right}")
+  expect player.app.setup().tastes.thickest == 6
+  expect player.app.setup().bag == Bag.of([(:white, 20), (:red, 20)])
 }
