@@ -1252,3 +1252,52 @@ test "the form keeps its place when a hat is kept or put back" {
   expect player.app.setup().tastes.thickest == 6
   expect player.app.setup().bag == Bag.of([(:white, 20), (:red, 20)])
 }
+
+// None of these moves the highlight, even if it's pressed on the form.
+table Errand | keys: Str {
+  enter      | "\r"
+  keep       | "\rsk"
+  batch      | "b"
+  put_back   | "bx"
+  back       | "\x1b"
+  yarn       | "y"
+}
+
+// These are made in turn, from the top of the bag's list.
+table Move    | keys: Str                    | reaches: Str {
+  tab         | "\t"                         | "Rows in the hat"
+  down        | "\x1b[B"                     | "Thinnest stripe"
+  click_yarn  | "\x1b[<0;8;7M\x1b[<0;8;7m"   | "red"
+  click_taste | "\x1b[<0;50;5M\x1b[<0;50;5m" | "Thickest stripe"
+  shift_tab   | "\x1b[Z"                     | "red"
+}
+
+// The words on the line that the keys act on, without its value.
+fn Player.highlighted_name(self) -> Text {
+  ui.highlighted_text(@frame).words().filter(word => word[0].is_letter()).join(" ")
+}
+
+test "however the knitter returns to the form, she's on the line that she left" (
+  errands: [Errand; 4],
+) {
+  set_time_limit(120s)
+
+  // The second hat empties the bag, so k may open the batch.
+  tastes = Tastes { hat_rows: 8, thinnest: 4, thickest: 4 }
+  start = Player.on_form(Bag.of([(:white, 8), (:red, 8)]), tastes, (80, 24))
+  keys: List<Str> = errands.map(errand => errand.keys)
+  for is_piled_up in [false, true] {
+    var player = copy start
+    for move in Move.all {
+      player.press(move.keys)
+      if is_piled_up {
+        player.press(keys.join(""))
+      } else {
+        for key in keys { player.press(key) }
+      }
+
+      while not player.shows("Rows of yarn in the bag") { player.press(escape) }
+      expect player.highlighted_name() == move.reaches
+    }
+  }
+}
