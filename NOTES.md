@@ -23,6 +23,7 @@ None.
 17. A hat's list of yarn to pack has each of its colors once, and the rows that it takes add up to the hat's height.
 18. A color is marked "used up" just when the hat leaves none of it.
 19. Whether I leave by `q` or by Ctrl-C, from any screen, every kept hat is printed, and so is the finished hat that I was looking at.
+20. When I come back to the form, my keys act on the line that I left.
 
 ## Other rules
 - A hat has from 8 to 40 rows, as the knitter chooses.

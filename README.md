@@ -13,7 +13,7 @@ cream and yellow. A wider one shows more hats at once.
 
 | Screen | Keys |
 |-|-|
-| Yarn and tastes | ↑ ↓ move, and Tab changes lists. ← → change a value. In the bag's list, type a color's rows, Backspace deletes a digit, and `e` empties the bag. Enter opens the catalog. |
+| Yarn and tastes | ↑ ↓ move, and Tab changes lists. ← → change a value. In the bag's list, type a color's rows, Backspace deletes a digit, and `e` empties the bag. Enter opens the catalog, and you come back to the line that you left. |
 | Choosing a stripe | ↑ ↓ move, and ← → go from color to color. Enter chooses the stripe. |
 | A finished hat | ← → turn to the hat before or after it, and ↑ ↓ scroll its rows. `k` keeps it: it joins the batch, its rows leave the bag, and the catalog starts again with what's left. |
 | Anywhere in the catalog | `s` picks any hat that begins with the stripes you chose. `g` goes to a hat by its number. Esc or Backspace goes back a step. From the front page only Esc does, to the yarn. `y` goes there from any page. |
@@ -94,6 +94,7 @@ claims of its big numbers.
 - That the batch's messages are right: the rows that keeping leaves, "Already in the batch." and the
   color that doesn't fit.
 - Which hat is selected in the batch, and where Esc returns to.
+- That you come back to the form on the line that you left.
 - That the draw for a surprise can reach every remaining hat, and that each is equally likely.
 - That turning goes to the hat before or after, and doesn't search the whole catalog or wait for a
   slow count each time.

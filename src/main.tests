@@ -203,7 +203,7 @@ test "kept hats are printed in order, each with the bag that it came from" {
 
 test "emptying the bag leaves the batch alone" {
   run_as_written()
-  Stdin.after(1s, "{enter_bag(12, 2, 6)}{down.repeat(4)}{left}\rg1\rkyeq")
+  Stdin.after(1s, "{enter_bag(12, 2, 6)}{down.repeat(4)}{left}\rg1\rky\teq")
   expect main() == 0
   expect printed().ends_with(
     "  ██ white  4 of 12 rows\n  ██ red    2 of 2 rows, used up\n  ██ sky    2 of 6 rows\n\n"

@@ -14,6 +14,9 @@ pub table Taste | title: Str {
   every_color   | "Use every color"
 }
 
+// The form's two lists.
+pub type Section = bag | tastes
+
 pub type Setup {
   pub readonly bag: Bag,
   pub readonly tastes: Tastes,
@@ -23,6 +26,8 @@ pub type Setup {
   // Whether the next digit goes after the color's number, or replaces it.
   is_typing: Bool = false,
   pub taste: Taste = :hat_rows,
+  // The list that the knitter is in, or was in when she left the form.
+  pub section: Section = :bag,
 }
   // The count on the form is right, whatever was changed last.
   claim @count.value() == hats_from(@bag, @tastes, [])

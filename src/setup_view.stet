@@ -13,6 +13,9 @@ import ./yarn { Color }
 const rows_per_mark = 2
 
 pub fn show(edit form: Setup, batch: Batch) {
+  // The lists forget the focus while the catalog is showing, so the form remembers it.
+  ui.autofocus(form.section.name)
+
   ui.label("Every Possible Striped Hat", style: Style { bold: true }, align: :center)
   ui.row(height: :fill, () => {
     ui.panel("Rows of yarn in the bag", width: :fill, padding: (1, 0), () => bag_list(edit form))
@@ -50,7 +53,7 @@ fn bag_list(edit form: Setup) {
   })
 
   form.select_color(Color.all[selected])
-  if not ui.has_focus("bag") { form.stop_typing() }
+  if ui.has_focus("bag") { form.section = :bag } else { form.stop_typing() }
 
   if ui.is_pressed(:left) { form.add_rows(-1) }
   if ui.is_pressed(:right) { form.add_rows(1) }
@@ -75,6 +78,7 @@ fn taste_list(edit form: Setup) {
     },
   )
   form.taste = Taste.all[selected]
+  if ui.has_focus("tastes") { form.section = :tastes }
 
   if ui.is_pressed(:left) { form.adjust_taste(-1) }
   if ui.is_pressed(:right) { form.adjust_taste(1) }

@@ -284,7 +284,7 @@ test "the longest name of a count fits on its line" {
 
 test "changing the yarn starts a new catalog" {
   var player = in_small_catalog()
-  player.press("\rye\r")
+  player.press("\ry\te\r")
   expect player.app.stage is :entering(_) and player.shows("The bag is empty")
   player.press("8\r")
   expect player.shows("1 hat in all")
@@ -1008,6 +1008,7 @@ test "a catalog gives way to the form if the yarn that was put back leaves it no
   expect player.shows(no_hat_left)
   player.press(escape)
   expect player.shows("Rows of yarn in the bag") and player.shows("0 hats")
+  expect player.highlighted_words() == "Use every color yes"
 }
 
 test "a hat stays in the batch if the bag can't hold its rows" {
@@ -1272,8 +1273,8 @@ table Move    | keys: Str                    | reaches: Str {
   shift_tab   | "\x1b[Z"                     | "red"
 }
 
-// The words on the line that the keys act on, without its value.
-fn Player.highlighted_name(self) -> Text {
+// The words on the line that the keys act on, without its numbers or swatch.
+fn Player.highlighted_words(self) -> Text {
   ui.highlighted_text(@frame).words().filter(word => word[0].is_letter()).join(" ")
 }
 
@@ -1297,7 +1298,7 @@ test "however the knitter returns to the form, she's on the line that she left" 
       }
 
       while not player.shows("Rows of yarn in the bag") { player.press(escape) }
-      expect player.highlighted_name() == move.reaches
+      expect player.highlighted_words() == move.reaches
     }
   }
 }
