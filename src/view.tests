@@ -1302,3 +1302,16 @@ test "however the knitter returns to the form, she's on the line that she left" 
     }
   }
 }
+
+const ctrl_h = "\x08"
+
+test "Backspace deletes a digit if it's sent as Ctrl-H" {
+  expect after("15{ctrl_h}6").app.setup().bag.rows_of(:white) == 16
+}
+
+test "Ctrl-H goes back as far as the front page, and with Alt leaves the yarn alone" {
+  var player = after("{down}\r\rs{ctrl_h.repeat(10)}")
+  expect player.shows("Choose the brim") and player.shows("56,879,124,883 hats in all")
+  player.press(escape + ctrl_h)
+  expect player.shows("Rows of yarn in the bag") and player.shows("██ cream 16 ")
+}
