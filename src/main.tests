@@ -118,7 +118,7 @@ test "each of the catalog's keys works straight after Esc" {
 test "a key that's pressed with Alt never changes the yarn" {
   run_as_written()
   place = each("", "b", "\r", "\r\r", "\rg", "\rb")
-  key = each("\x7f", "e", "0", "9", "\x1b[C", "\x1b[D")
+  key = each("\x7f", "\x08", "e", "0", "9", "\x1b[C", "\x1b[D")
   Stdin.after(1s, "\x1b[B{place}")
   Stdin.after(2s, "\x1b{key}".repeat(4))
   Stdin.after(3s, "\x1b")
