@@ -24,6 +24,7 @@ None.
 18. A color is marked "used up" just when the hat leaves none of it.
 19. Whether I leave by `q` or by Ctrl-C, from any screen, every kept hat is printed, and so is the finished hat that I was looking at.
 20. When I come back to the form, my keys act on the line that I left.
+21. Backspace does the same whichever byte my terminal sends, 127 or 8 (Ctrl-H), with or without Alt.
 
 ## Other rules
 - A hat has from 8 to 40 rows, as the knitter chooses.

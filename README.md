@@ -95,6 +95,7 @@ claims of its big numbers.
   color that doesn't fit.
 - Which hat is selected in the batch, and where Esc returns to.
 - That you come back to the form on the line that you left.
+- That Backspace does the same if your terminal sends it as Ctrl-H.
 - That the draw for a surprise can reach every remaining hat, and that each is equally likely.
 - That turning goes to the hat before or after, and doesn't search the whole catalog or wait for a
   slow count each time.

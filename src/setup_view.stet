@@ -2,6 +2,7 @@
 import big
 import extra/term_ui as ui
 import extra/tui { Run, Style }
+import ./backspace_key
 import ./batch { Batch }
 import ./footer
 import ./numerals
@@ -61,7 +62,7 @@ fn bag_list(edit form: Setup) {
     if ui.is_pressed(:char(Char(u8(48 + digit)))) { form.type_digit(digit) }
   }
 
-  if ui.is_pressed(:backspace) { form.delete_digit() }
+  if backspace_key.is_pressed() { form.delete_digit() }
   if ui.is_pressed(:char('e'), help: "empty the bag") { form.empty_bag() }
   ui.label("Type a number, or use ← and →.", style: ui.theme().muted)
 }

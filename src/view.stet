@@ -1,6 +1,8 @@
 // Chooses the screen, and has what all screens share.
 import extra/term_ui as ui
+import extra/tui { Event }
 import ./app { App, Question }
+import ./backspace_key
 import ./batch_view
 import ./browser_view
 import ./hat { Hat }
@@ -57,7 +59,7 @@ fn form_or_catalog(edit app: App) {
       app.question = none
     }
 
-    if ui.is_pressed(:backspace) { _ = browser.go_back() }
+    if backspace_key.is_pressed() { _ = browser.go_back() }
     if app.hat_to_print() is not none and ui.is_pressed(:char('k'), help: "keep") { app.keep() }
     if ui.is_pressed(:escape, help: "back") { app.go_back() }
     if ui.is_pressed(:char('y'), help: "yarn") { app.close_catalog() }
@@ -104,9 +106,12 @@ fn drop_stray_keys(edit app: App) {
       (some(:char('s')), :key(:char('s'), :plain)) => app.question is none
 
       // This may be Alt and a key. One press mustn't both reach the form and change the yarn.
-      (some(:escape), :key(:backspace | :left | :right | :char('0'..='9' | 'e'), _)) =>
-        app.stage is :entering(_) and app.review is none
+      (some(:escape), _) if changes_form(event) => app.stage is :entering(_) and app.review is none
       else => false
     }
   })
+}
+
+fn changes_form(event: Event) -> Bool {
+  backspace_key.matches(event) or event is :key(:left | :right | :char('0'..='9' | 'e'), _)
 }
