@@ -211,12 +211,6 @@ test "emptying the bag leaves the batch alone" {
   )
 }
 
-test "a hat that the batch covers isn't printed" {
-  run_as_written()
-  Stdin.after(1s, "{open_small_catalog()}g4\rkg7\rbq")
-  expect main() == 0 and printed().ends_with("Left in the bag: white 4, red 4, sky 8")
-}
-
 test "49 hats are all printed" {
   set_time_limit(120s)
   run_as_written()
@@ -372,13 +366,13 @@ table Step | keys: Str {
 
 type Leaving = key(Str) | signal(SignalKind)
 
-// Runs the program afresh with the small bag, and returns what it prints.
+// Runs the program afresh, and returns what it prints.
 fn printed_after(keys: Str, leaving: Leaving) -> Text {
   with Random = EveryByte {},
       Signals = FakeSignals.new(),
       Stdin = FakeStdin { input: [], stays_open: true },
       Stdout, Console = FakeStdout.new() {
-    Stdin.after(1s, "{enter_small_bag()}{keys}")
+    Stdin.after(1s, keys)
     match leaving {
       :key(key) => Stdin.after(2s, key)
       :signal(signal) => Signals.after(2s, signal)
@@ -392,11 +386,31 @@ fn printed_after(keys: Str, leaving: Leaving) -> Text {
 test "on any screen, Ctrl-C, SIGINT and SIGTERM print just what q does" (steps: [Step; 5]) {
   set_time_limit(120s)
   run_as_written()
-  keys = steps.map(step => step.keys).join("")
+  keys = enter_small_bag() + steps.map(step => step.keys).join("")
   by_q = printed_after(keys, :key("q"))
   for leaving in [Leaving.key("\x03"), :key("g\x03"), :signal(:int), :signal(:term)] {
     expect printed_after(keys, leaving) == by_q
   }
+}
+
+test "a hat that the batch covers is printed after the kept ones" {
+  run_as_written()
+  (key, code) = each(("q", 0), ("\x03", 130))
+  Stdin.after(1s, "{keep_first_and_go_to_second()}b{key}")
+  expect main() == code and printed() == "{first_hat_kept}\n\n{second_hat_not_kept}"
+}
+
+test "a hat that an empty batch covers is printed alone" {
+  run_as_written()
+  keys = "\rg50,963,211,378\r"
+  paper = printed_after("{keys}b", :key("q"))
+  expect paper.starts_with("Hat No. 50,963,211,378\n") and paper == printed_after(keys, :key("q"))
+}
+
+test "once a hat has been put back, the batch covers none" {
+  run_as_written()
+  Stdin.after(1s, "{enter_small_bag()}\rg1\rkg1\rkg2\rbxq")
+  expect main() == 0 and printed() == first_hat_kept
 }
 
 test "a hangup or SIGQUIT prints nothing, and ends the program by that signal" {
