@@ -421,3 +421,12 @@ test "a hangup or SIGQUIT prints nothing, and ends the program by that signal" {
   _ = main()
   expect Signals.exit_signal == signal and printed() == ""
 }
+
+test "quitting from the batch prints just what Esc and then q would" (steps: [Step; 5]) {
+  set_time_limit(120s)
+  run_as_written()
+  for last in ["b", "\rsb", "\rsbx"] {
+    keys = enter_small_bag() + steps.map(step => step.keys).join("") + last
+    expect printed_after(keys, :key("q")) == printed_after(keys, :key("\x1bq"))
+  }
+}

@@ -1,7 +1,17 @@
 // What's left on the terminal after the knitter quits.
 import extra/tui { Run }
 import ./app { App }
+import ./catalog { Page }
 import ./pattern
+
+spec fn has_pattern(paper: [List<Run>], page: Page) -> Bool {
+  any end in 0..=paper.size { paper[..end].ends_with(pattern.lines(page)) }
+}
+
+proof fn pattern_stays(paper: [List<Run>], longer: [List<Run>], page: Page) {
+  require has_pattern(paper, page) and longer.starts_with(paper)
+  claim has_pattern(longer, page)
+}
 
 pub fn lines(app: App) -> List<List<Run>> {
   // A pattern is a kept hat's, or else that of the hat on the screen, from the form's yarn.
@@ -13,11 +23,26 @@ pub fn lines(app: App) -> List<List<Run>> {
         and app.setup().makes(page.hat))
   }
 
+  // No hat is lost. The printout has the whole pattern of every kept hat, and ends with that of the
+  // catalog's finished hat, whatever is in front of it.
+  claim every kept in app.batch.pages { has_pattern(result, kept.value) }
+  claim if app.stage is :browsing(browser) and browser.shown is some(shown) {
+    result.ends_with(pattern.lines(shown.value))
+  }
+
   var out = List<List<Run>>()
   for at, page in app.batch.pages {
+    invariant every kept in app.batch.pages[..at] { has_pattern(out, kept.value) }
+
+    spec before = out
     out.push(pattern.plain("Hat {at + 1} of {app.batch.pages.size}"))
     out.append(pattern.lines(page.value))
+    spec end = out.size
     out.push([])
+    prove out[..end].ends_with(pattern.lines(page.value))
+    prove every kept in app.batch.pages[..at] { has_pattern(out, kept.value) } by {
+      pattern_stays(before, out, kept.value)
+    }
   }
 
   if not app.batch.is_empty() {
