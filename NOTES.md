@@ -22,7 +22,7 @@ None.
 16. Outside the form, only `k` and `x` change the yarn, and nothing changes the tastes. Changing the form leaves the batch alone.
 17. A hat's list of yarn to pack has each of its colors once, and the rows that it takes add up to the hat's height.
 18. A color is marked "used up" just when the hat leaves none of it.
-19. Whether I leave by `q` or by Ctrl-C, from any screen, every kept hat is printed, and so is the finished hat that I was looking at.
+19. Whether I leave by `q` or by Ctrl-C, from any screen, every kept hat is printed, and so is the finished hat that I was looking at or that the batch covers.
 20. When I come back to the form, my keys act on the line that I left.
 21. Backspace does the same whichever byte my terminal sends, 127 or 8 (Ctrl-H), with or without Alt.
 
@@ -54,7 +54,7 @@ None.
 - An empty batch still says what's left in the bag, and whether that makes no hat.
 - `x` changes nothing if a color would pass 999 rows, and names the first such color on the card. The message stays until another hat is selected or the batch is closed.
 - Esc from the batch returns to the screen as it was left. If the yarn has changed, a catalog starts at its front page, or gives way to the form if it has no hat by then. A batch that `k` opened counts as opened from the catalog.
-- With any hats kept, `q` prints them and what's left in the bag. A finished hat that's showing in the catalog follows under "Not in the batch:", even if it has a twin there. One that the batch covers isn't showing.
+- With any hats kept, `q` prints them and what's left in the bag. A finished hat that's showing in the catalog follows under "Not in the batch:", even if it has a twin there. Quitting from the batch prints just what Esc and then `q` would, so the hat that it covers is printed too. Once `x` has put a hat back it covers none, but a refused `x` changes nothing.
 - The exit status is 0 after `q` and 130 after Ctrl-C. After a signal, the program ends by that signal. SIGHUP and SIGQUIT print nothing. A signal waits for keys that have piled up, but after a minute, or at a second SIGINT, it ends the program without printing.
 - Presses of `s` that pile up, one straight after another, count as one, except as text in the dialog. No other key is lost or taken out of order, and a key after `s` acts on the hat that it picked.
 - A terminal sends Alt and a key just as it sends an Esc and a key that piled up, so both are read as Esc and then the key, even in the dialog. But on the form, a key that would change a value is ignored if it arrives together with Esc, so that Alt-Backspace in the catalog or the batch can't reach the yarn.

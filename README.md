@@ -20,9 +20,9 @@ cream and yellow. A wider one shows more hats at once.
 | The batch | `b` opens it from the form or the catalog. ↑ ↓ select a hat, and ← → scroll its pattern. `x` puts its rows back in the bag. Esc returns. |
 
 `q` quits. It prints the kept hats and what's left in the bag, if you kept any, and then the finished
-hat that's showing in the catalog, if there is one. Each has its rows, and the yarn and tastes that
-its number depends on. For a kept hat, those are the ones it had when you kept it, so you may change
-the form between hats.
+hat that's showing in the catalog, if there is one. From the batch, that's the hat that Esc would
+return to. Each has its rows, and the yarn and tastes that its number depends on. For a kept hat,
+those are the ones it had when you kept it, so you may change the form between hats.
 
 Ctrl-C quits and prints just the same, even in "Go to", and so do SIGINT and SIGTERM. Press it once,
 since another while it's printing cuts the printout short. Nothing is saved, so a hangup loses the
@@ -68,6 +68,8 @@ than the bag holds. src/designs.stet says so for the proofs, apart from the code
 - Keeping adds the finished hat to the end of the batch. Putting back removes just the selected hat,
   unless a color would pass 999 rows, and then the bag and the batch stay as they were.
 - A kept hat never changes, and its number names it with the yarn and tastes that it was kept with.
+- The printout has the whole pattern of every kept hat, and ends with the catalog's finished hat, if
+  there is one, even when the batch or "Go to" covers it. That it reaches the terminal is only tested.
 - A hat's yarn to pack has each of its colors once and no other, in the order that they're first
   picked up. The colors that are left out are exactly the rest of the bag.
 - Each color to pack has the rows that the hat takes and those that its bag held, and the rows taken
@@ -90,7 +92,9 @@ claims of its big numbers.
 - That the printed rows read back as the hat, its number, and all of the yarn and tastes.
 - That the yarn to pack is worded and set out as it should be, with ", used up" on the right lines,
   and that each of its lines can be read whole at 80 by 24, on a finished hat and in the batch.
-- That every kept hat is shown and printed, in order, with what's left in the bag.
+- That every kept hat is shown, and that they're shown and printed in order, with what's left in the bag.
+- That `q`, Ctrl-C, SIGINT and SIGTERM all print the printout, from any screen, and that quitting from
+  the batch prints what Esc and then `q` would.
 - That the batch's messages are right: the rows that keeping leaves, "Already in the batch." and the
   color that doesn't fit.
 - Which hat is selected in the batch, and where Esc returns to.

@@ -128,9 +128,10 @@ pub fn App.close_batch(edit self) {
   if review.is_from_catalog and @stage is :entering(_) { @open_catalog() }
 }
 
-// The finished hat that's on the screen. Its pattern is printed after the knitter quits.
+// The finished hat that's on the screen, or that the batch covers. Its pattern is printed after the
+// knitter quits.
 pub fn App.hat_to_print(self) -> Frozen<Page>? {
   claim if result is some(page) { page.hat.is_finished() and @setup().makes(page.hat) }
 
-  if @review is none and @stage is :browsing(browser) { browser.shown } else { none }
+  if @stage is :browsing(browser) { browser.shown } else { none }
 }

@@ -430,3 +430,10 @@ test "quitting from the batch prints just what Esc and then q would" (steps: [St
     expect printed_after(keys, :key("q")) == printed_after(keys, :key("\x1bq"))
   }
 }
+
+test "a hat that can't be put back doesn't cost the one that the batch covers" {
+  run_as_written()
+  Stdin.after(1s, "{enter_small_bag()}\rg1\rky\t{"\x1b[A".repeat(5)}999\rg2\rbxq")
+  expect main() == 0 and printed().starts_with("Hat 1 of 1\n")
+  expect printed().contains("white 16, red 999\n\nNot in the batch:\nHat No. 2\n")
+}

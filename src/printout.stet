@@ -14,7 +14,7 @@ proof fn pattern_stays(paper: [List<Run>], longer: [List<Run>], page: Page) {
 }
 
 pub fn lines(app: App) -> List<List<Run>> {
-  // A pattern is a kept hat's, or else that of the hat on the screen, from the form's yarn.
+  // A pattern is a kept hat's, or else that of the catalog's finished hat, from the form's yarn.
   claim before pattern.lines(page) {
     (any kept in app.batch.pages { page == kept.value })
       or (app.stage is :browsing(browser)

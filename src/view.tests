@@ -858,9 +858,10 @@ test "the batch opens when what's left makes no hat, and Esc then gives the form
 }
 
 test "an empty batch says so" {
-  player = after(each("b", "\rb", "\rsb"))
+  (keys, covers_hat) = each(("b", false), ("\rb", false), ("\rsb", true))
+  player = after(keys)
   expect player.shows("No hats kept yet.") and not player.shows(no_hat_left)
-  expect player.app.hat_to_print() is none
+  expect (player.app.hat_to_print() is not none) == covers_hat
 }
 
 // Keeps cream 6, sky 4, cream 6, and then pink 4, yellow 4, pink 4, teal 4.
