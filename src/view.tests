@@ -1353,3 +1353,23 @@ test "on every screen, byte 8 does just what byte 127 does, with or without Alt"
     expect screens_with(ctrl_h, start, presses) == screens_with(backspace, start, presses)
   }
 }
+
+// The line that says how many hats are in the batch, without any previews that are beside it.
+fn Player.batch_line(self) -> Text? {
+  line = try @screen.lines().first_where(line => line.contains("in the batch"))
+  line.cut_text("  ").0
+}
+
+test "the form says how many rows the batch has taken out of the bag" {
+  var player = with_white_and_red()
+  player.press("\r{keep("1")}y")
+  expect player.batch_line() == "1 hat in the batch. Its 8 rows are already out of the bag."
+  player.press("\t{right.repeat(4)}\r")
+  expect player.batch_line() == "1 hat in the batch"
+  player.press("{keep("1")}y")
+  expect player.batch_line() == "2 hats in the batch. Their 20 rows are already out of the bag."
+  expect player.shows("██ white 8 ") and player.shows("██ red 12 ")
+  player.press("bxx{escape}")
+  expect player.batch_line() is none
+  expect player.shows("██ white 20 ") and player.shows("██ red 20 ")
+}
