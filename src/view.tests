@@ -1081,6 +1081,15 @@ fn Planner.put_back(edit self, probe: Int) {
   @player.press(escape)
 }
 
+// What the form should say of the hats that have been noted.
+fn Planner.warning(self) -> Text? {
+  if @kept.is_empty() { return none }
+
+  rows = @kept.sum(hat => hat.rows.size)
+  (hats, whose) = if @kept.size == 1 { ("hat", "Its") } else { ("hats", "Their") }
+  "{@kept.size} {hats} in the batch. {whose} {rows} rows are already out of the bag."
+}
+
 test "any run of keeping, putting back and changing the form agrees with a plan on paper" (
   chores: [Chore; 12],
 ) {
@@ -1102,6 +1111,7 @@ test "any run of keeping, putting back and changing the form agrees with a plan 
       }
     }
 
+    expect plan.player.batch_line() == plan.warning()
     app = plan.player.app
     expect app.setup().bag == plan.bag and app.setup().tastes == plan.tastes
     expect plan.kept == app.batch.pages.map(page => Noted {
