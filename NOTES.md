@@ -48,6 +48,7 @@ None.
 - Going to a number, or turning from hat to hat, covers the whole catalog. It leaves the chosen stripes as they were, and the next surprise still begins with them.
 - Going back to the yarn forgets the chosen stripes, and so does keeping a hat or putting one back.
 - After `k`, the catalog is the smaller bag's, just as if it had been typed, so "Use every color" means those still left. If that bag makes no hat, the batch opens.
+- Typing on the form sets the rows that are left, so with any hats kept it warns "1 hat in the batch. Its 8 rows are already out of the bag." or "2 hats in the batch. Their 16 rows are already out of the bag." The rows are those of all the kept hats together, and the line is whole at 80 by 24. The catalog only says "2 hats in the batch".
 - A finished hat says how many rows and hats keeping it would leave. In a catalog that's slow to count, the hat and the rows are shown first, and the count follows once the hat has stayed for a tenth of a second.
 - A hat is "Already in the batch." if a kept hat has the same stripes, whatever its number. It can still be kept.
 - The batch opens with its last hat selected, and after `x` the next is, or else the last. Its list has each hat's place, height and number, but leaves out a number that doesn't fit. The pattern always has it.

@@ -3,7 +3,8 @@
 A toy catalog of all the baby hats that a bag of leftover yarn could make. Enter your colors, the
 rows that each will cover and a few tastes. Then browse the hats one stripe at a time, from the brim
 up, or ask for a surprise. The example bag makes 56,879,124,883 of them. Keep one hat after another
-to plan a batch from the same bag.
+to plan a batch from the same bag. The form then has the yarn that's left, and says how many rows the
+kept hats have already taken out.
 
     stet build
     tmp/main
@@ -95,8 +96,8 @@ claims of its big numbers.
 - That every kept hat is shown, and that they're shown and printed in order, with what's left in the bag.
 - That `q`, Ctrl-C, SIGINT and SIGTERM all print the printout, from any screen, and that quitting from
   the batch prints what Esc and then `q` would.
-- That the batch's messages are right: the rows that keeping leaves, "Already in the batch." and the
-  color that doesn't fit.
+- That the batch's messages are right: the rows that keeping leaves, the form's warning of the rows
+  that are out of the bag, "Already in the batch." and the color that doesn't fit.
 - Which hat is selected in the batch, and where Esc returns to.
 - That you come back to the form on the line that you left.
 - That Backspace does the same if your terminal sends it as Ctrl-H.

@@ -1,6 +1,6 @@
 // The hats that the knitter has kept, in order.
 import ./catalog { Page }
-import ./hat { Hat, rows_in }
+import ./hat { Hat, height, rows_in }
 import ./yarn { Color }
 
 // Each hat is kept as its page, which has its number and the yarn and tastes that the number
@@ -15,6 +15,13 @@ pub spec fn Batch.rows_of(self, color: Color) -> Int {
 pub fn Batch.new() -> Batch { Batch { pages: [] } }
 
 pub fn Batch.is_empty(self) -> Bool { @pages.is_empty() }
+
+// The rows of all the kept hats together.
+pub fn Batch.total_rows(self) -> Int {
+  claim result == @pages.sum(page => height(page.hat.stripes))
+
+  @pages.sum(page => page.hat.tastes.hat_rows)
+}
 
 // The position of the last hat, or 0 if there's none.
 pub fn Batch.last_place(self) -> Size { max(@pages.size - 1, 0) }

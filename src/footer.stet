@@ -17,5 +17,16 @@ pub fn keys(help: [(Str, Str)]) {
 
 // Says how many hats have been kept, if any have.
 pub fn batch_size(batch: Batch) {
-  if not batch.is_empty() { ui.label("{batch.pages.size.with_noun("hat")} in the batch") }
+  if not batch.is_empty() { ui.label(hats_kept(batch)) }
 }
+
+// Says too that their yarn has been taken off, so that the knitter doesn't enter it again.
+pub fn batch_warning(batch: Batch) {
+  if batch.is_empty() { return }
+
+  whose = if batch.pages.size == 1 { "Its" } else { "Their" }
+  rows = batch.total_rows().with_commas()
+  ui.label("{hats_kept(batch)}. {whose} {rows} rows are already out of the bag.")
+}
+
+fn hats_kept(batch: Batch) -> Text { "{batch.pages.size.with_noun("hat")} in the batch" }

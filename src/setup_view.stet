@@ -31,7 +31,7 @@ pub fn show(edit form: Setup, batch: Batch) {
     })
   })
 
-  footer.batch_size(batch)
+  footer.batch_warning(batch)
   footer.keys([("↑ ↓", "move"), ("← →", "change"), ("backspace", "delete a digit")])
 }
 

@@ -16,6 +16,8 @@ fn main() {
   hats.press("sk")
   hats.wait_for("Left in the bag: nothing")
   hats.wait_for("Hat 1998: 8 rows")
+  hats.press("\x1b")
+  hats.wait_for("1,998 hats in the batch. Their 15,984 rows are already out of the bag.")
   hats.press("q")
   hats.wait_for("Hat 1998 of 1998")
   hats.expect_end(:exited(0))
