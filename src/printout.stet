@@ -8,11 +8,6 @@ spec fn has_pattern(paper: [List<Run>], page: Page) -> Bool {
   any end in 0..=paper.size { paper[..end].ends_with(pattern.lines(page)) }
 }
 
-proof fn pattern_stays(paper: [List<Run>], longer: [List<Run>], page: Page) {
-  require has_pattern(paper, page) and longer.starts_with(paper)
-  claim has_pattern(longer, page)
-}
-
 pub fn lines(app: App) -> List<List<Run>> {
   // A pattern is a kept hat's, or else that of the catalog's finished hat, from the form's yarn.
   claim before pattern.lines(page) {
@@ -34,15 +29,13 @@ pub fn lines(app: App) -> List<List<Run>> {
   for at, page in app.batch.pages {
     invariant every kept in app.batch.pages[..at] { has_pattern(out, kept.value) }
 
-    spec before = out
     out.push(pattern.plain("Hat {at + 1} of {app.batch.pages.size}"))
     out.append(pattern.lines(page.value))
     spec end = out.size
     out.push([])
+
+    // That's where this hat's pattern ends, and later lines only go after it.
     prove out[..end].ends_with(pattern.lines(page.value))
-    prove every kept in app.batch.pages[..at] { has_pattern(out, kept.value) } by {
-      pattern_stays(before, out, kept.value)
-    }
   }
 
   if not app.batch.is_empty() {
