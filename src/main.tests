@@ -2,6 +2,7 @@
 import sockets { FakeSignals }
 import system { FakeEnv, FakeLog, FakeStdin, FakeStdout }
 import unix { FakeTerminal, SignalKind }
+import /test/keyboard { backspace, ctrl_c, ctrl_h, down, escape, left, right, up }
 import ./fakes { EveryByte }
 import ./yarn { Color }
 
@@ -11,9 +12,6 @@ with Env = FakeEnv.new(),
   Stdin = FakeStdin { input: [], stays_open: true },
   Stdout, Console = FakeStdout.new(),
   Terminal = FakeTerminal.new()
-
-const down = "\x1b[B"
-const left = "\x1b[D"
 
 test "q quits, and the terminal is put back" {
   // If the q were lost, the program would rightly keep running.
@@ -69,7 +67,7 @@ test "what's printed has the yarn and tastes that were last on the form" {
 
 test "a hat that was put away isn't printed" {
   run_as_written()
-  Stdin.after(1s, "\rs\x7fq")
+  Stdin.after(1s, "\rs{backspace}q")
   expect main() == 0 and printed() == ""
 }
 
@@ -85,14 +83,14 @@ test "thirty presses of s at once are one surprise" with Random = EveryByte {} {
 
 test "a key after a pile of presses acts on the hat that they picked" {
   run_as_written()
-  Stdin.after(1s, "\r\rss\x7fq")
+  Stdin.after(1s, "\r\rss{backspace}q")
   expect main() == 0 and printed() == ""
 }
 
 test "Esc and the next key aren't lost when they pile up behind a surprise" {
   run_as_written()
-  Stdin.after(1s, "\rss\x1bq")
-  Stdin.after(2s, "\x03")
+  Stdin.after(1s, "\rss{escape}q")
+  Stdin.after(2s, ctrl_c)
   expect main() == 0 and printed() == ""
 }
 
@@ -103,14 +101,14 @@ test "each of the catalog's keys works straight after Esc" {
   (keys, code, expected) = each(
     ("g7\rq", 0, "Hat No. 7\n"),
     ("\rsq", 0, "Rows 3-4    ██ yellow"),
-    ("\x1b[B\rsq", 0, "Rows 3-5    ██ yellow"),
-    ("\x7f\x1b[B\rsq", 0, "Rows 1-3    ██ cream"),
-    ("\x1b\x1b[B\rsq", 0, "Rows 1-3    ██ cream"),
+    ("{down}\rsq", 0, "Rows 3-5    ██ yellow"),
+    ("{backspace}{down}\rsq", 0, "Rows 1-3    ██ cream"),
+    ("{escape}{down}\rsq", 0, "Rows 1-3    ██ cream"),
     ("y7\rsq", 0, "Hat No. "),
-    ("\x03q", 130, ""),
+    ("{ctrl_c}q", 130, ""),
   )
-  Stdin.after(1s, "\r\rss\x1b{keys}")
-  Stdin.after(2s, "\x03")
+  Stdin.after(1s, "\r\rss{escape}{keys}")
+  Stdin.after(2s, ctrl_c)
   expect main() == code and printed().contains(expected)
   if keys.starts_with("y7") { expect printed_rows_of("white") == 7 }
 }
@@ -118,17 +116,17 @@ test "each of the catalog's keys works straight after Esc" {
 test "a key that's pressed with Alt never changes the yarn" {
   run_as_written()
   place = each("", "b", "\r", "\r\r", "\rg", "\rb")
-  key = each("\x7f", "\x08", "e", "0", "9", "\x1b[C", "\x1b[D")
-  Stdin.after(1s, "\x1b[B{place}")
-  Stdin.after(2s, "\x1b{key}".repeat(4))
-  Stdin.after(3s, "\x1b")
+  key = each(backspace, ctrl_h, "e", "0", "9", right, left)
+  Stdin.after(1s, "{down}{place}")
+  Stdin.after(2s, "{escape}{key}".repeat(4))
+  Stdin.after(3s, escape)
   Stdin.after(4s, "y\rsq")
   expect main() == 0 and printed_rows_of("cream") == 16
 }
 
 test "Ctrl-C isn't a success" {
   run_as_written()
-  Stdin.after(1s, "\x03")
+  Stdin.after(1s, ctrl_c)
   expect main() == 130 and printed() == ""
 }
 
@@ -149,7 +147,7 @@ fn enter_bag(white: Int, red: Int, sky: Int) -> Text {
   "e{white}{down.repeat(4)}{red}{down.repeat(5)}{sky}\t{left.repeat(20)}"
 }
 
-fn open_small_catalog() -> Text { "{enter_bag(8, 8, 8)}{down}\x1b[C\x1b[C\r" }
+fn open_small_catalog() -> Text { "{enter_bag(8, 8, 8)}{down}{right}{right}\r" }
 
 test "the batch is printed, then what's left, and then the hat on the screen" {
   run_as_written()
@@ -214,7 +212,7 @@ test "emptying the bag leaves the batch alone" {
 test "49 hats are all printed" {
   set_time_limit(120s)
   run_as_written()
-  tastes = "{"\x1b[C".repeat(32)}{down.repeat(2)}{left.repeat(7)}"
+  tastes = "{right.repeat(32)}{down.repeat(2)}{left.repeat(7)}"
   Stdin.after(1s, "{enter_bag(999, 999, 0)}{tastes}\r{"sk".repeat(49)}q")
   expect main() == 0
   for place in 1..=49 { expect Stdout.out.contains("Hat {place} of 49\n") }
@@ -281,7 +279,6 @@ test "each kept hat's yarn to pack is from the bag as it was then" {
 test "a hat of all 16 colors has a line of yarn to pack for each" {
   set_time_limit(120s)
   run_as_written()
-  right = "\x1b[C"
   tastes = "{right.repeat(12)}{down}{left}{down}{left.repeat(5)}{down}{down}{right}"
   Stdin.after(1s, "{"3{down}".repeat(16)}\t{tastes}\rg1\rq")
   expect main() == 0
@@ -302,7 +299,7 @@ test "a hat of all 16 colors has a line of yarn to pack for each" {
 
 // White 20 and red 20, with a hat of 8 rows in stripes of 4 to 4.
 fn enter_small_bag() -> Text {
-  "{enter_bag(20, 20, 0)}{down}\x1b[C\x1b[C{down}{left.repeat(4)}"
+  "{enter_bag(20, 20, 0)}{down}{right}{right}{down}{left.repeat(4)}"
 }
 
 fn keep_first_and_go_to_second() -> Text { "{enter_small_bag()}\rg1\rkg2\r" }
@@ -341,7 +338,7 @@ const second_hat_not_kept = """
 
 test "Ctrl-C prints the batch and the finished hat" {
   run_as_written()
-  Stdin.after(1s, "{keep_first_and_go_to_second()}{each("", "g1")}\x03")
+  Stdin.after(1s, "{keep_first_and_go_to_second()}{each("", "g1")}{ctrl_c}")
   expect main() == 130 and printed() == "{first_hat_kept}\n\n{second_hat_not_kept}"
 }
 
@@ -360,7 +357,7 @@ table Step | keys: Str {
   keep     | "\rsk"
   batch    | "b"
   put_back | "bx"
-  escape   | "\x1b"
+  escape   | escape
   yarn     | "y"
 }
 
@@ -388,14 +385,14 @@ test "on any screen, Ctrl-C, SIGINT and SIGTERM print just what q does" (steps: 
   run_as_written()
   keys = enter_small_bag() + steps.map(step => step.keys).join("")
   by_q = printed_after(keys, :key("q"))
-  for leaving in [Leaving.key("\x03"), :key("g\x03"), :signal(:int), :signal(:term)] {
+  for leaving in [Leaving.key(ctrl_c), :key("g{ctrl_c}"), :signal(:int), :signal(:term)] {
     expect printed_after(keys, leaving) == by_q
   }
 }
 
 test "a hat that the batch covers is printed after the kept ones" {
   run_as_written()
-  (key, code) = each(("q", 0), ("\x03", 130))
+  (key, code) = each(("q", 0), (ctrl_c, 130))
   Stdin.after(1s, "{keep_first_and_go_to_second()}b{key}")
   expect main() == code and printed() == "{first_hat_kept}\n\n{second_hat_not_kept}"
 }
@@ -427,13 +424,13 @@ test "quitting from the batch prints just what Esc and then q would" (steps: [St
   run_as_written()
   for last in ["b", "\rsb", "\rsbx"] {
     keys = enter_small_bag() + steps.map(step => step.keys).join("") + last
-    expect printed_after(keys, :key("q")) == printed_after(keys, :key("\x1bq"))
+    expect printed_after(keys, :key("q")) == printed_after(keys, :key("{escape}q"))
   }
 }
 
 test "a hat that can't be put back doesn't cost the one that the batch covers" {
   run_as_written()
-  Stdin.after(1s, "{enter_small_bag()}\rg1\rky\t{"\x1b[A".repeat(5)}999\rg2\rbxq")
+  Stdin.after(1s, "{enter_small_bag()}\rg1\rky\t{up.repeat(5)}999\rg2\rbxq")
   expect main() == 0 and printed().starts_with("Hat 1 of 1\n")
   expect printed().contains("white 16, red 999\n\nNot in the batch:\nHat No. 2\n")
 }

@@ -1,6 +1,9 @@
 // A Session runs the view with no terminal.
 import big { Integer }
 import extra/tui
+import /test/keyboard {
+  backspace, click, ctrl_h, ctrl_s, ctrl_u, down, escape, left, paste, right, shift_tab, up,
+}
 import ./counting
 import ./fakes { EveryByte }
 import ./model
@@ -10,13 +13,6 @@ import ./setup { Setup }
 import ./tastes { HatRows, Tastes }
 import ./yarn { Bag, BallRows, Color }
 import ./printout
-
-const up = "\x1b[A"
-const down = "\x1b[B"
-const right = "\x1b[C"
-const left = "\x1b[D"
-const escape = "\x1b"
-const backspace = "\x7f"
 
 type Player {
   app: App,
@@ -411,9 +407,9 @@ table Edit | keys: Str {
   seven    | "7"
   comma    | ","
   group    | ",003"
-  erase    | "\x7f"
-  clear    | "\x15"
-  paste    | "\x1b[200~2\x1b[201~"
+  erase    | backspace
+  clear    | ctrl_u
+  paste    | paste("2")
   enter    | "\r"
 }
 
@@ -443,13 +439,13 @@ test "the dialog says why it refused a text, and only under that text" (edits: L
 
 test "a pasted number of thousands of digits is refused" {
   var player = in_small_catalog()
-  player.press("g\x1b[200~{"9".repeat(5010)}\x1b[201~\r")
+  player.press("g{paste("9".repeat(5010))}\r")
   expect player.shows("No hat has that number")
 }
 
 test "leading zeros make no difference, however many there are" {
   var player = in_small_catalog()
-  player.press("g\x1b[200~{each("0", "0,00", "0".repeat(5010))}4\x1b[201~\r")
+  player.press("g{paste(each("0", "0,00", "0".repeat(5010)) + "4")}\r")
   expect player.shown_number() == 4
 }
 
@@ -467,7 +463,7 @@ test "up and down scroll a long pattern to either end" {
   expect player.shows("Hat No. 1 ") and not player.shows("Row 40")
   player.press(down.repeat(40))
   expect player.shows("Row 40 ██ cream") and player.shows("Tastes: 40 rows")
-  player.press("\x1b[A".repeat(40))
+  player.press(up.repeat(40))
   expect player.shows("Hat No. 1 ")
 }
 
@@ -662,11 +658,11 @@ test "a surprise keeps the chosen stripes after a look at another hat" {
 }
 
 table Stroke | keys: Str {
-  ctrl_s     | "\x13"
+  ctrl_s     | ctrl_s
   enter      | "\r"
-  erase      | "\x7f"
-  down       | "\x1b[B"
-  right      | "\x1b[C"
+  erase      | backspace
+  down       | down
+  right      | right
   go_to      | "g2\r"
   yarn       | "y\r"
 }
@@ -1271,17 +1267,17 @@ table Errand | keys: Str {
   keep       | "\rsk"
   batch      | "b"
   put_back   | "bx"
-  back       | "\x1b"
+  back       | escape
   yarn       | "y"
 }
 
 // These are made in turn, from the top of the bag's list.
-table Move    | keys: Str                    | reaches: Str {
-  tab         | "\t"                         | "Rows in the hat"
-  down        | "\x1b[B"                     | "Thinnest stripe"
-  click_yarn  | "\x1b[<0;8;7M\x1b[<0;8;7m"   | "red"
-  click_taste | "\x1b[<0;50;5M\x1b[<0;50;5m" | "Thickest stripe"
-  shift_tab   | "\x1b[Z"                     | "red"
+table Move    | keys: Str    | reaches: Str {
+  tab         | "\t"         | "Rows in the hat"
+  down        | down         | "Thinnest stripe"
+  click_yarn  | click(8, 7)  | "red"
+  click_taste | click(50, 5) | "Thickest stripe"
+  shift_tab   | shift_tab    | "red"
 }
 
 // The words on the line that the keys act on, without its numbers or swatch.
@@ -1313,8 +1309,6 @@ test "however the knitter returns to the form, she's on the line that she left" 
     }
   }
 }
-
-const ctrl_h = "\x08"
 
 test "Backspace deletes a digit if it's sent as Ctrl-H" {
   expect after("15{ctrl_h}6").app.setup().bag.rows_of(:white) == 16

@@ -1,4 +1,5 @@
 // Holds s down in the built program, where keys really do pile up behind a slow surprise.
+import ./keyboard { ctrl_c }
 import ./program { Program }
 
 // The ticket allows about three surprises, and it should take two. The limit is in surprises and
@@ -24,7 +25,7 @@ fn main() {
   // Holding it for longer makes the wait no longer, and Ctrl-C is as prompt as any other key.
   _ = hats.hold("s", 5)
   let_go = Clock.monotonic()
-  hats.press("\x03")
+  hats.press(ctrl_c)
   hats.expect_end(:exited(130))
   check_wait(Clock.monotonic() - let_go, one_surprise)
 }

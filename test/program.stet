@@ -4,6 +4,7 @@ import settings
 import tasks
 import unix { SignalKind }
 import extra/tui
+import ./keyboard { down, escape, left, right }
 
 // `screen` is a terminal emulator, on which the program's output is played.
 pub type Program { child: exec.Child, screen: tui.Pane }
@@ -71,7 +72,7 @@ pub fn Program.time_keys(edit self, keys: Str) -> Duration {
   @press("{keys}g")
   @wait_for("escape cancel")
   taken = Clock.monotonic() - start
-  @press("\x1b")
+  @press(escape)
   @wait_for("quit and print")
   taken
 }
@@ -79,7 +80,6 @@ pub fn Program.time_keys(edit self, keys: Str) -> Duration {
 // Goes from the example bag's catalog to the one that's slowest to count. Every color has 999 rows,
 // and the hat has 40, in stripes of 1 or 2.
 pub fn Program.open_slowest_catalog(edit self) {
-  (down, right, left) = ("\x1b[B", "\x1b[C", "\x1b[D")
   @press("y\t{right.repeat(12)}{down}{left}{down}{left.repeat(6)}\t")
   @press("{"999{down}".repeat(16)}\r")
   @wait_for("{slowest_count} hats in all")

@@ -1,6 +1,7 @@
 // Types into the built program, and checks what it draws.
 //
 // It browses the example bag, and then the catalog that's slowest to count.
+import ./keyboard { down, left, right }
 import ./program { Program, slowest_count }
 
 // A held arrow key mustn't search the catalog again each time that it repeats. The limit is in
@@ -28,7 +29,6 @@ fn main() {
   hats.press("s")
   hats.wait_for("Rows 1-2    ██ cream")
 
-  (down, right, left) = ("\x1b[B", "\x1b[C", "\x1b[D")
   hats.open_slowest_catalog()
   check_turning(edit hats, "s", left.repeat(20) + right.repeat(40))
   hats.press(down.repeat(10))  // With its yarn to pack, the pattern is taller than the screen.
