@@ -1,4 +1,3 @@
-// A Session runs the view with no terminal.
 import big { Integer }
 import extra/tui
 import /test/keyboard {
@@ -9,47 +8,11 @@ import ./fakes { EveryByte }
 import ./model
 import ./numerals
 import ./onlooker { Portrait }
+import ./player { Player, after }
 import ./setup { Setup }
 import ./tastes { HatRows, Tastes }
 import ./yarn { Bag, BallRows, Color }
 import ./printout
-
-type Player {
-  app: App,
-  session: ui.Session,
-  frame: tui.Frame = tui.Frame.new((0, 0)),
-  screen: Text = "",
-}
-
-fn Player.new(size: (Int, Int) = (80, 24)) -> Player {
-  var player = Player { app: App.new(), session: ui.Session.new(size) }
-  player.press("")
-  player
-}
-
-fn Player.on_form(bag: Bag, tastes: Tastes, size: (Int, Int)) -> Player {
-  var player = Player {
-    app: App { stage: :entering(Setup.new(bag, tastes)) },
-    session: ui.Session.new(size),
-  }
-
-  player.press("")
-  player
-}
-
-// The keys arrive together, as if they'd piled up, and a moment after any before them.
-fn Player.press(edit self, keys: Str) {
-  @session.advance(1us)
-  @session.send_keys(keys, uses_alt: false)
-  @frame = @session.render((edit provider) => with ui.View = edit provider { show(edit @app) })
-  @screen = @frame.text()
-}
-
-fn after(keys: Str) -> Player {
-  var player = Player.new()
-  player.press(keys)
-  player
-}
 
 test "yarn is typed in, and the count follows" {
   player = after("e14{down}14")
@@ -95,7 +58,7 @@ test "the form shows the yarn and tastes that it holds" {
     wants_every_color: has_every_color,
   }
 
-  player = Player.on_form(Bag.of([(:white, 999), (:red, 1), (:black, 13)]), tastes, (80, 24))
+  player = Player.new(Setup.new(Bag.of([(:white, 999), (:red, 1), (:black, 13)]), tastes))
   expect player.panel(1)
     .starts_with("██ white 999 ━━━━━━ ██ cream · ██ yellow · ██ orange · ██ red 1 ━ ")
   expect player.panel(1).contains("██ gray · ██ black 13 ━━━━━━ ")
@@ -123,8 +86,6 @@ test "it says why there are no hats" {
 // hats are white 3 and cream 5, white 4 and cream 4, cream 4 and white 4, cream 5 and white 3, and
 // all cream.
 fn in_small_catalog() -> Player { after("e4{down}8\t{left.repeat(20)}{down}{right}\r") }
-
-fn Player.shows(self, text: Str) -> Bool { @screen.words().list().join(" ").contains(text) }
 
 test "choosing a stripe opens the hats that begin that way" {
   var player = in_small_catalog()
@@ -182,7 +143,7 @@ test "left and right go from color to color" {
 }
 
 test "the counts on the screen add up" {
-  var player = Player.new((80, 50))
+  var player = Player.new(Setup.example(), (80, 50))
   player.press("\r")
   var sum = 0
   for line in player.screen.lines() {
@@ -195,20 +156,10 @@ test "the counts on the screen add up" {
 
 // The form, with 40 rows of each of the card's first colors.
 fn with_plenty(colors: Int, tastes: Tastes, size: (Int, Int)) -> Player {
-  Player.on_form(Bag.of(Color.all[..colors].map(color => (color, BallRows(40)))), tastes, size)
-}
-
-// The text that follows this many borders on each line, with any number that was wrapped joined up.
-fn Player.panel(self, borders: Int) -> Text {
-  lines = @screen.lines().filter_map(line => line.split_text("│").get(borders))
-  lines.join(" ").replace("┃", "").words().list().join(" ").replace(", ", ",")
-}
-
-// The choices that are in sight, without their swatches or the scrollbar.
-fn Player.choice_lines(self) -> List<Text> {
-  @screen.lines()
-    .filter_map(line => line.strip_prefix("│██"))
-    .map(line => line.cut_text("│").0.replace("┃", "").words().list().join(" "))
+  Player.new(
+    Setup.new(Bag.of(Color.all[..colors].map(color => (color, BallRows(40)))), tastes),
+    size,
+  )
 }
 
 // The hats under a brim of 1 to 8 rows, with six colors that can't run out. These are a(39) down to
@@ -308,16 +259,6 @@ test "a number finds its hat, wherever the knitter is" {
 
 const not_a_number = "That isn't a hat number. Check its digits and commas."
 const no_such_hat = "No hat has that number."
-
-// The stripes in the pattern that's on the screen.
-fn Player.stripes(self) -> Text {
-  @screen.lines()
-    .filter(line => line.contains(" Row"))
-    .filter_map(line => line.cut_text("██ ").1)
-    .filter(rest => rest.contains(" row"))
-    .map(rest => rest.words().list()[..2].join(" "))
-    .join(", ")
-}
 
 test "a friend's number finds her hat, with or without its commas and its words" {
   typed = each(
@@ -473,13 +414,6 @@ test "a hat keeps its number when the same yarn is entered another way" {
   expect first.shows("Hat No. 1,000") and first.screen == second.screen
 }
 
-fn Player.wait(edit self, beats: Int) {
-  for _ in 0..beats {
-    @session.advance(30ms)
-    @press("")
-  }
-}
-
 test "the previews follow the highlighted stripe, and then the screen rests" {
   var player = in_small_catalog()
   player.press(down + down)
@@ -518,7 +452,7 @@ test "the pictures are of the highlighted stripe, of a hat under it and of the f
 
 test "going to a preview's number finds the hat in its picture" (moves: [u8; 2]) {
   set_time_limit(120s)
-  var player = Player.new((140, 24))
+  var player = Player.new(Setup.example(), (140, 24))
   player.press("\r{down.repeat(moves[0] % 30)}\r{down.repeat(moves[1] % 30)}")
   while player.session.next_timeout() is not none { player.wait(1) }
 
@@ -633,8 +567,6 @@ test "no keys or clicks show a hat that the bag can't make" (choices: List<u8>) 
   }
 }
 
-fn Player.shown_number(self) -> Int? { (try @app.hat_to_print()).first.to_int() }
-
 test "a surprise is any hat from here, whichever stripe is highlighted" with Random = EveryByte {} {
   // With stripes of 1 or more, 2 rows of white and 6 of cream make 28 hats, and Nos. 8 to 13 begin
   // with one row of cream.
@@ -701,7 +633,7 @@ test "in the dialog, every s is typed" { expect after("\rsgsss").app.question?.t
 // This makes 9 hats.
 fn with_small_bag() -> Player {
   bag = Bag.of([(:white, 8), (:red, 8), (:sky, 8)])
-  Player.on_form(bag, Tastes { hat_rows: 8, thinnest: 4, thickest: 8 }, (80, 24))
+  Player.new(Setup.new(bag, Tastes { hat_rows: 8, thinnest: 4, thickest: 8 }))
 }
 
 // The example bag, with a hat of 16 rows.
@@ -714,7 +646,7 @@ test "a finished hat says what keeping it leaves" {
   player.press("\rg301,762\r")
   expect player.shows("Keeping it leaves 36 rows, and 1,013,756 hats to choose from.")
 
-  player = Player.on_form(Bag.of([(:red, each(9, 16))]), Tastes { hat_rows: 8 }, (80, 24))
+  player = Player.new(Setup.new(Bag.of([(:red, each(9, 16))]), Tastes { hat_rows: 8 }))
   expect not player.shows("Keeping")
   player.press("\r\r")
   expect player.shows(
@@ -730,7 +662,7 @@ test "a long count of what's left goes by its name, unless the screen is wide" {
   (columns, count) =
     each((80, "1.4 quindecillion"), (121, Integer.from_int(16).pow(40).decimal().with_commas()))
   bag = Bag.of(Color.all.map(color => (color, BallRows(999))))
-  var player = Player.on_form(bag, Tastes { hat_rows: 40 }, (columns, 24))
+  var player = Player.new(Setup.new(bag, Tastes { hat_rows: 40 }), (columns, 24))
   player.press("\rg1\r")
   player.wait(4)
   expect player.shows("Keeping it leaves 15,944 rows, and {count} hats to choose from.")
@@ -738,7 +670,7 @@ test "a long count of what's left goes by its name, unless the screen is wide" {
 
 test "a slow count waits until turning stops, and is never that of another hat" {
   (bag, tastes) = (Bag.of([(:white, 41), (:red, 40), (:sky, 20)]), Tastes { hat_rows: 40 })
-  var player = Player.on_form(bag, tastes, (80, 24))
+  var player = Player.new(Setup.new(bag, tastes))
   player.press("\rg1\r")
   for keys in [right, right, "s", "g1\r", "g1\r"] {
     player.press(keys)
@@ -807,7 +739,7 @@ test "a hat is already in the batch if it has the same stripes, whatever its num
 
 test "using every color means those that are still left" {
   tastes = Tastes { hat_rows: 8, thinnest: 2, thickest: 8, wants_every_color: true }
-  var player = Player.on_form(Bag.of([(:white, 12), (:red, 2), (:sky, 6)]), tastes, (80, 24))
+  var player = Player.new(Setup.new(Bag.of([(:white, 12), (:red, 2), (:sky, 6)]), tastes))
   expect player.shows("30 hats")
   player.press("\rg1\r")
   expect player.stripes() == "white 2, red 2, white 2, sky 2"
@@ -822,19 +754,12 @@ test "using every color means those that are still left" {
 
 test "both notes show beside the tallest hat, without scrolling" {
   bag = Bag.of([(:white, 999), (:red, 999)])
-  var player = Player.on_form(bag, Tastes { hat_rows: 40, thickest: 1 }, (80, 24))
+  var player = Player.new(Setup.new(bag, Tastes { hat_rows: 40, thickest: 1 }))
   player.press("\r{keep("1")}g1\r")
   player.wait(4)
   expect player.shows("Keeping it leaves 1,918 rows, and 2 hats to choose from.")
   expect player.shows("Already in the batch.") and not player.shows("…")
   expect onlooker.portraits(player.frame)[0].rows == player.app.batch.pages[0].hat.rows()
-}
-
-// The batch's list, as far as it's in sight.
-fn Player.kept_lines(self) -> List<Text> {
-  @screen.lines()[1..]
-    .split_where(line => line.contains("──"))[0]
-    .map(line => copy line.trim_prefix("│ ").cut_text("  ").0)
 }
 
 const no_hat_left = "What's left makes no hat."
@@ -902,25 +827,10 @@ test "in the dialog, the batch's keys are text" {
   expect player.app.question?.typed == "kbx" and player.app.batch.is_empty()
 }
 
-// Scrolls to the end of the selected hat's pattern, and returns each stripe's line that went by.
-fn Player.read_pattern(edit self) -> List<Text> {
-  var seen = List<Text>()
-  for _ in 0..10 {
-    expect not @shows("…")
-    for line in @screen.lines() {
-      if line.starts_with("│   Row") { seen.push_unique(line.words().list()[1..5].join(" ")) }
-    }
-
-    @press(right)
-  }
-
-  seen
-}
-
 test "each of 49 tall hats can be selected, seen and read to its end" {
   set_time_limit(120s)
   bag = Bag.of([(:white, 999), (:red, 999)])
-  var player = Player.on_form(bag, Tastes { hat_rows: 40, thickest: 1 }, (80, 24))
+  var player = Player.new(Setup.new(bag, Tastes { hat_rows: 40, thickest: 1 }))
   player.press("\r{"sk".repeat(49)}")
   expect player.shows("Left in the bag: white 19, red 19") and player.shows(no_hat_left)
   for at in reverse 0..49 {
@@ -934,8 +844,7 @@ test "each of 49 tall hats can be selected, seen and read to its end" {
 }
 
 test "nothing is cut off in the batch when it has all of its messages" {
-  var player =
-    Player.on_form(Bag.of([(:white, 40)]), Tastes { hat_rows: each(28, 30, 40) }, (80, 24))
+  var player = Player.new(Setup.new(Bag.of([(:white, 40)]), Tastes { hat_rows: each(28, 30, 40) }))
   player.press("\rsk{escape}")
   player.press("{"999{down}".repeat(16)}\t{down}{right.repeat(20)}{down.repeat(3)}{right}bx")
   expect player.shows("black 999") and player.shows(no_hat_left) and player.shows("can't hold")
@@ -946,8 +855,7 @@ test "nothing is cut off in the batch when it has all of its messages" {
 test "nothing is cut off in the batch, with every color and long numbers" {
   set_time_limit(120s)
   tastes = Tastes { hat_rows: each(28, 30, 40), thinnest: 2 }
-  var player =
-    Player.on_form(Bag.of(Color.all.map(color => (color, BallRows(999)))), tastes, (80, 24))
+  var player = Player.new(Setup.new(Bag.of(Color.all.map(color => (color, BallRows(999)))), tastes))
   player.press("\r{"sk".repeat(6)}b")
   for color in Color.all {
     expect player.shows("{color.name} {player.app.setup().bag.rows_of(color)}")
@@ -998,7 +906,7 @@ test "after x the next hat is selected, or else the last" {
 test "a catalog gives way to the form if the yarn that was put back leaves it no hat" {
   // White is used up, and then the knitter asks for every color, in one stripe.
   var player =
-    Player.on_form(Bag.of([(:white, 8), (:red, 8)]), Tastes { hat_rows: 8, thinnest: 8 }, (80, 24))
+    Player.new(Setup.new(Bag.of([(:white, 8), (:red, 8)]), Tastes { hat_rows: 8, thinnest: 8 }))
   player.press("\r{keep("1")}y\t{down.repeat(4)}{right}\r")
   expect player.shows("1 hat in all")
   player.press("bx")
@@ -1091,7 +999,7 @@ test "any run of keeping, putting back and changing the form agrees with a plan 
 ) {
   set_time_limit(120s)
   (bag, tastes) = (Bag.of([(:white, 21), (:cream, 14)]), Tastes { hat_rows: 8, thinnest: 2 })
-  var plan = Planner { player: Player.on_form(bag, tastes, (80, 24)), bag, tastes }
+  var plan = Planner { player: Player.new(Setup.new(bag, tastes)), bag, tastes }
   for chore in chores {
     match chore {
       :keep(probe) => plan.keep(probe)
@@ -1127,45 +1035,22 @@ test "the catalog's keys work after k, and after x" {
 
 test "the keys and the batch's size take no line from the previews' numbers" {
   bag = Bag.of(Color.all[..6].map(color => (color, BallRows(999))))
-  var player = Player.on_form(bag, Tastes { hat_rows: 40, thickest: 8 }, (80, 24))
+  var player = Player.new(Setup.new(bag, Tastes { hat_rows: 40, thickest: 8 }))
   player.press("\rsk")
   player.wait(1)
   expect player.shows("1 hat in the batch") and not player.shows("…")
   expect onlooker.portraits(player.frame)[1].caption.starts_with("No. ")
 }
 
-// The lines that are in sight in the pattern, without the border, the scrollbar or the picture.
-fn Player.pattern_lines(self) -> List<Text> {
-  var lines = @screen.lines().filter_map(line => line.strip_prefix("│ ")), width = @frame.columns
-
-  // In the batch, the pattern is between two rules, and as wide as they are.
-  if lines.first_where(line => line.starts_with("──")) is some(rule) {
-    width = rule.count("─")
-    lines = copy lines.split_where(line => line.starts_with("──"))[1]
-  }
-
-  lines.map(line => {
-    chars = line.char_list().first_items(width).map(char => "{char}")
-    copy chars.split_where(char => char == "│" or char == "┃")[0].join("").trim_end()
-  })
-}
-
 test "a color that a hat leaves out stays on one line with its rows" {
   bag = Bag.of(Color.all.map(color => (color, BallRows(999))))
-  var player = Player.on_form(bag, Tastes { hat_rows: each(8, 28, 40), thinnest: 8 }, (80, 24))
+  var player = Player.new(Setup.new(bag, Tastes { hat_rows: each(8, 28, 40), thinnest: 8 }))
   player.press("\rg1\r" + each(down.repeat(20), "kb{right.repeat(5)}"))
   rows = (player.app.hat_to_print() else player.app.batch.pages[0]).hat.rows()
   lines = player.pattern_lines()
   for color in Color.all {
     expect lines.any(line => line.contains("{color.name} 999")) == not rows.has(color)
   }
-}
-
-// The lines that are in sight under "Yarn to pack:".
-fn Player.yarn_to_pack(self) -> List<Text> {
-  parts = @pattern_lines().split_where(line => line.is_empty()).map(part => copy part)
-  list = parts.first_where(part => part.first() == "Yarn to pack:") else return []
-  copy list[1..]
 }
 
 test "a finished hat lists its yarn to pack, each with its swatch" {
@@ -1184,7 +1069,7 @@ test "a finished hat lists its yarn to pack, each with its swatch" {
 
 test "the yarn to pack follows the hat's order, and marks a ball that's used up" {
   tastes = Tastes { hat_rows: 8, thinnest: 4, thickest: 8 }
-  var player = Player.on_form(Bag.of([(:white, 4), (:red, 8)]), tastes, (80, 24))
+  var player = Player.new(Setup.new(Bag.of([(:white, 4), (:red, 8)]), tastes))
   (white, red) = ("  ██ white  4 of 4 rows, used up", "  ██ red    4 of 8 rows")
   player.press("\rg1\r")
   expect player.yarn_to_pack() == [white, red]
@@ -1202,7 +1087,7 @@ test "after x, the selected hat's yarn to pack is still from its own bag" {
 
 test "the longest lines of yarn to pack are whole beside the tallest hat, and in the batch" {
   bag = Bag.of([(:yellow, 20), (:black, 999)])
-  var player = Player.on_form(bag, Tastes { hat_rows: 40, thickest: 1 }, (80, 24))
+  var player = Player.new(Setup.new(bag, Tastes { hat_rows: 40, thickest: 1 }))
   list: List<Text> = ["  ██ black  20 of 999 rows", "  ██ yellow 20 of 20 rows, used up"]
   player.press("\rg2\r{down.repeat(40)}")
   expect player.yarn_to_pack() == list
@@ -1215,8 +1100,7 @@ test "the longest lines of yarn to pack are whole beside the tallest hat, and in
 test "all 16 lines of yarn to pack can be scrolled to, even in the fullest batch screen" {
   set_time_limit(120s)
   tastes = Tastes { hat_rows: each(32, 40), thinnest: 2, thickest: 3, wants_every_color: true }
-  var player =
-    Player.on_form(Bag.of(Color.all.map(color => (color, BallRows(999)))), tastes, (80, 24))
+  var player = Player.new(Setup.new(Bag.of(Color.all.map(color => (color, BallRows(999)))), tastes))
   player.press("\rg1\r")
   rows = (player.app.hat_to_print() else panic("a hat is shown")).hat.rows()
 
@@ -1248,7 +1132,7 @@ test "the form comes back in the list and on the line that were left" {
 // This makes 2 hats, each of which takes 4 rows of both colors.
 fn with_white_and_red() -> Player {
   tastes = Tastes { hat_rows: 8, thinnest: 4, thickest: 4 }
-  Player.on_form(Bag.of([(:white, 20), (:red, 20)]), tastes, (80, 24))
+  Player.new(Setup.new(Bag.of([(:white, 20), (:red, 20)]), tastes))
 }
 
 test "the form keeps its place when a hat is kept or put back" {
@@ -1280,11 +1164,6 @@ table Move    | keys: Str    | reaches: Str {
   shift_tab   | shift_tab    | "red"
 }
 
-// The words on the line that the keys act on, without its numbers or swatch.
-fn Player.highlighted_words(self) -> Text {
-  ui.highlighted_text(@frame).words().filter(word => word[0].is_letter()).join(" ")
-}
-
 test "however the knitter returns to the form, she's on the line that she left" (
   errands: [Errand; 4],
 ) {
@@ -1292,7 +1171,7 @@ test "however the knitter returns to the form, she's on the line that she left" 
 
   // The second hat empties the bag, so k may open the batch.
   tastes = Tastes { hat_rows: 8, thinnest: 4, thickest: 4 }
-  start = Player.on_form(Bag.of([(:white, 8), (:red, 8)]), tastes, (80, 24))
+  start = Player.new(Setup.new(Bag.of([(:white, 8), (:red, 8)]), tastes))
   keys: List<Str> = errands.map(errand => errand.keys)
   for is_piled_up in [false, true] {
     var player = copy start
@@ -1356,12 +1235,6 @@ test "on every screen, byte 8 does just what byte 127 does, with or without Alt"
     start.press(place.keys)
     expect screens_with(ctrl_h, start, presses) == screens_with(backspace, start, presses)
   }
-}
-
-// The line that says how many hats are in the batch, without any previews that are beside it.
-fn Player.batch_line(self) -> Text? {
-  line = try @screen.lines().first_where(line => line.contains("in the batch"))
-  line.cut_text("  ").0
 }
 
 test "the form says how many rows the batch has taken out of the bag" {
