@@ -2,9 +2,12 @@
 import sockets { FakeSignals }
 import system { FakeEnv, FakeLog, FakeStdin, FakeStdout }
 import unix { FakeTerminal, SignalKind }
-import /test/keyboard { backspace, ctrl_c, ctrl_h, down, escape, left, right, up }
+import /test/keyboard { backspace, ctrl_c, ctrl_h, down, escape, left, right }
 import ./fakes { EveryByte }
-import ./yarn { Color }
+import ./forms
+import ./setup { Setup }
+import ./tastes { Tastes }
+import ./yarn { Bag, Color }
 
 with Env = FakeEnv.new(),
   Log = FakeLog.new(),
@@ -142,16 +145,30 @@ test "it says so if there's no terminal" {
   expect main() == 1 and Log.lines.any(line => line.contains("can't use the terminal"))
 }
 
-// Types a bag of these three colors, and goes on to a hat of 8 rows in stripes of 2 to 8.
-fn enter_bag(white: Int, red: Int, sky: Int) -> Text {
-  "e{white}{down.repeat(4)}{red}{down.repeat(5)}{sky}\t{left.repeat(20)}"
-}
+// The keys that turn the example form into this one. They end on the last taste, with the bag's
+// last color selected.
+fn enter(form: Setup) -> Text {
+  var keys = "e", at = 0
+  for color in form.bag.colors() {
+    keys.add("{down.repeat(Int(color) - at)}{form.bag.rows_of(color)}")
+    at = Int(color)
+  }
 
-fn open_small_catalog() -> Text { "{enter_bag(8, 8, 8)}{down}{right}{right}\r" }
+  (from, to) = (Setup.example().tastes, form.tastes)
+  changes = [
+    to.hat_rows - from.hat_rows,
+    to.thinnest - from.thinnest,
+    to.thickest - max(from.thickest, to.thinnest),
+    if to.wants_even_stripes { 1 } else { 0 },
+    if to.wants_every_color { 1 } else { 0 },
+  ]
+  arrows = changes.map(change => (if change < 0 { left } else { right }).repeat(change.abs()))
+  "{keys}\t{arrows.join(down)}"
+}
 
 test "the batch is printed, then what's left, and then the hat on the screen" {
   run_as_written()
-  Stdin.after(1s, "{open_small_catalog()}g4\rkg7\rq")
+  Stdin.after(1s, "{enter(forms.nine_hats())}\rg4\rkg7\rq")
   expect main() == 0
   expect printed() == """
     Hat 1 of 1
@@ -201,7 +218,9 @@ test "kept hats are printed in order, each with the bag that it came from" {
 
 test "emptying the bag leaves the batch alone" {
   run_as_written()
-  Stdin.after(1s, "{enter_bag(12, 2, 6)}{down.repeat(4)}{left}\rg1\rky\teq")
+  tastes = Tastes { hat_rows: 8, thinnest: 2, thickest: 8, wants_every_color: true }
+  form = Setup.new(Bag.of([(:white, 12), (:red, 2), (:sky, 6)]), tastes)
+  Stdin.after(1s, "{enter(form)}\rg1\rky\teq")
   expect main() == 0
   expect printed().ends_with(
     "  ██ white  4 of 12 rows\n  ██ red    2 of 2 rows, used up\n  ██ sky    2 of 6 rows\n\n"
@@ -212,8 +231,8 @@ test "emptying the bag leaves the batch alone" {
 test "49 hats are all printed" {
   set_time_limit(120s)
   run_as_written()
-  tastes = "{right.repeat(32)}{down.repeat(2)}{left.repeat(7)}"
-  Stdin.after(1s, "{enter_bag(999, 999, 0)}{tastes}\r{"sk".repeat(49)}q")
+  form = Setup.new(Bag.of([(:white, 999), (:red, 999)]), Tastes { hat_rows: 40, thickest: 1 })
+  Stdin.after(1s, "{enter(form)}\r{"sk".repeat(49)}q")
   expect main() == 0
   for place in 1..=49 { expect Stdout.out.contains("Hat {place} of 49\n") }
   for name in ["white", "red  "] { expect printed().contains("  ██ {name}  20 of 39 rows\n") }
@@ -240,7 +259,8 @@ test "the yarn to pack is printed in the order that it's picked up" {
 
 test "each kept hat's yarn to pack is from the bag as it was then" {
   run_as_written()
-  Stdin.after(1s, "{enter_bag(12, 1, 6)}{down}{left}\rg1,217\rkg38\rkq")
+  bag = Bag.of([(:white, 12), (:red, 1), (:sky, 6)])
+  Stdin.after(1s, "{enter(Setup.new(bag, Tastes { hat_rows: 8, thickest: 8 }))}\rg1,217\rkg38\rkq")
   expect main() == 0
   expect printed() == """
     Hat 1 of 2
@@ -297,12 +317,7 @@ test "a hat of all 16 colors has a line of yarn to pack for each" {
   )
 }
 
-// White 20 and red 20, with a hat of 8 rows in stripes of 4 to 4.
-fn enter_small_bag() -> Text {
-  "{enter_bag(20, 20, 0)}{down}{right}{right}{down}{left.repeat(4)}"
-}
-
-fn keep_first_and_go_to_second() -> Text { "{enter_small_bag()}\rg1\rkg2\r" }
+fn keep_first_and_go_to_second() -> Text { "{enter(forms.two_hats())}\rg1\rkg2\r" }
 
 const first_hat_kept = """
   Hat 1 of 1
@@ -383,7 +398,7 @@ fn printed_after(keys: Str, leaving: Leaving) -> Text {
 test "on any screen, Ctrl-C, SIGINT and SIGTERM print just what q does" (steps: [Step; 5]) {
   set_time_limit(120s)
   run_as_written()
-  keys = enter_small_bag() + steps.map(step => step.keys).join("")
+  keys = enter(forms.two_hats()) + steps.map(step => step.keys).join("")
   by_q = printed_after(keys, :key("q"))
   for leaving in [Leaving.key(ctrl_c), :key("g{ctrl_c}"), :signal(:int), :signal(:term)] {
     expect printed_after(keys, leaving) == by_q
@@ -406,7 +421,7 @@ test "a hat that an empty batch covers is printed alone" {
 
 test "once a hat has been put back, the batch covers none" {
   run_as_written()
-  Stdin.after(1s, "{enter_small_bag()}\rg1\rkg1\rkg2\rbxq")
+  Stdin.after(1s, "{enter(forms.two_hats())}\rg1\rkg1\rkg2\rbxq")
   expect main() == 0 and printed() == first_hat_kept
 }
 
@@ -423,14 +438,14 @@ test "quitting from the batch prints just what Esc and then q would" (steps: [St
   set_time_limit(120s)
   run_as_written()
   for last in ["b", "\rsb", "\rsbx"] {
-    keys = enter_small_bag() + steps.map(step => step.keys).join("") + last
+    keys = enter(forms.two_hats()) + steps.map(step => step.keys).join("") + last
     expect printed_after(keys, :key("q")) == printed_after(keys, :key("{escape}q"))
   }
 }
 
 test "a hat that can't be put back doesn't cost the one that the batch covers" {
   run_as_written()
-  Stdin.after(1s, "{enter_small_bag()}\rg1\rky\t{up.repeat(5)}999\rg2\rbxq")
+  Stdin.after(1s, "{enter(forms.two_hats())}\rg1\rky\t999\rg2\rbxq")
   expect main() == 0 and printed().starts_with("Hat 1 of 1\n")
   expect printed().contains("white 16, red 999\n\nNot in the batch:\nHat No. 2\n")
 }

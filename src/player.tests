@@ -44,6 +44,13 @@ pub fn after(keys: Str) -> Player {
   player
 }
 
+// Starts on this form, and opens its catalog.
+pub fn in_catalog(form: Setup) -> Player {
+  var player = Player.new(form)
+  player.press("\r")
+  player
+}
+
 pub fn Player.shows(self, text: Str) -> Bool { @screen.words().list().join(" ").contains(text) }
 
 // The text that follows this many borders on each line, with any number that was wrapped joined up.

@@ -5,10 +5,11 @@ import /test/keyboard {
 }
 import ./counting
 import ./fakes { EveryByte }
+import ./forms
 import ./model
 import ./numerals
 import ./onlooker { Portrait }
-import ./player { Player, after }
+import ./player { Player, after, in_catalog }
 import ./setup { Setup }
 import ./tastes { HatRows, Tastes }
 import ./yarn { Bag, BallRows, Color }
@@ -82,13 +83,8 @@ test "it says why there are no hats" {
   expect after("e28").screen.contains("There's enough yarn")
 }
 
-// Enters 4 rows of white and 8 of cream, for a hat of 8 rows with stripes of 3 or more. Its five
-// hats are white 3 and cream 5, white 4 and cream 4, cream 4 and white 4, cream 5 and white 3, and
-// all cream.
-fn in_small_catalog() -> Player { after("e4{down}8\t{left.repeat(20)}{down}{right}\r") }
-
 test "choosing a stripe opens the hats that begin that way" {
-  var player = in_small_catalog()
+  var player = in_catalog(forms.five_hats())
   expect player.shows("5 hats in all") and player.shows("Nos. 1 to 5") and player.shows("cream 8 1")
   player.press("{down}\r")
   expect player.shows("1 hat from here") and player.shows("No. 2") and player.shows("4 rows to go")
@@ -97,7 +93,7 @@ test "choosing a stripe opens the hats that begin that way" {
 }
 
 test "going back retraces each step, as far as the bag" {
-  var player = in_small_catalog()
+  var player = in_catalog(forms.five_hats())
   player.press("{down}\r\r{backspace}")
   expect player.shows("1 hat from here")
   player.press(escape)
@@ -119,7 +115,7 @@ test "Backspace stops at the front page, and only deletes a digit on the form" {
 
 test "holding any key but Esc, y or k, anywhere in the catalog, never reaches the yarn" {
   set_time_limit(120s)
-  var start = in_small_catalog()
+  var start = in_catalog(forms.five_hats())
   start.press(each("", "\r", "\r\r", "s", "\rs", "g1", "\rsg1"))
   for event in start.session.active_events() {
     if event is :key(:escape | :char('y' | 'k' | 'q'), _) { continue }
@@ -135,7 +131,7 @@ test "holding any key but Esc, y or k, anywhere in the catalog, never reaches th
 }
 
 test "left and right go from color to color" {
-  var player = in_small_catalog()
+  var player = in_catalog(forms.five_hats())
   player.press("{right}{right}\r")
   expect player.shows("No. 3")
   player.press("{backspace}{down}{left}{left}\r")
@@ -154,14 +150,6 @@ test "the counts on the screen add up" {
   expect player.shows("{sum.with_commas()} hats in all")
 }
 
-// The form, with 40 rows of each of the card's first colors.
-fn with_plenty(colors: Int, tastes: Tastes, size: (Int, Int)) -> Player {
-  Player.new(
-    Setup.new(Bag.of(Color.all[..colors].map(color => (color, BallRows(40)))), tastes),
-    size,
-  )
-}
-
 // The hats under a brim of 1 to 8 rows, with six colors that can't run out. These are a(39) down to
 // a(32), where a(0) is 1, and each a(n) is 5 times the sum of the 8 before it.
 const long_counts: List<(Text, Text)> = [
@@ -175,12 +163,8 @@ const long_counts: List<(Text, Text)> = [
   ("6,632,137,960,691,984,287,110,000", "6.6 septillion"),
 ]
 
-fn with_six_colors(size: (Int, Int)) -> Player {
-  with_plenty(6, Tastes { hat_rows: 40, thickest: 8 }, size)
-}
-
 test "a long count is cut short to its name, and is exact when it's highlighted" {
-  var player = with_six_colors((80, 24))
+  var player = Player.new(forms.six_colors())
   player.press("\r")
   for at, (exact, name) in long_counts {
     expect player.choice_lines()[at] == "white {at + 1} {name}"
@@ -190,7 +174,7 @@ test "a long count is cut short to its name, and is exact when it's highlighted"
 }
 
 test "a wide screen has every digit of every choice's count" {
-  var player = with_six_colors((200, 60))
+  var player = Player.new(forms.six_colors(), (200, 60))
   player.press("\r")
   expect player.choice_lines() == Color.all[..6].flat_map(color => {
     List.filled_by(8, at => "{color.name} {at + 1} {long_counts[at].0}")
@@ -201,7 +185,7 @@ test "a wide screen has every digit of every choice's count" {
 
 test "long totals and numbers keep every digit, on each screen that has them" {
   in_all = "13,367,280,982,360,609,143,335,778,210,000"
-  var player = with_six_colors((80, 24))
+  var player = Player.new(forms.six_colors())
   expect player.panel(3).contains("{in_all} hats That's 13.3 nonillion")
   player.press("\r")
   expect player.panel(1).starts_with("{in_all} hats in all Nos. 1 to {in_all} ")
@@ -220,7 +204,7 @@ test "long totals and numbers keep every digit, on each screen that has them" {
 }
 
 test "the longest name of a count fits on its line" {
-  var player = with_plenty(16, Tastes { hat_rows: 40 }, (80, 24))
+  var player = Player.new(forms.plenty(16, Tastes { hat_rows: 40 }))
   player.press("\r")
 
   // That's 15 × 16^38, since the second row is any other color, and the rest are any at all.
@@ -230,15 +214,15 @@ test "the longest name of a count fits on its line" {
 }
 
 test "changing the yarn starts a new catalog" {
-  var player = in_small_catalog()
-  player.press("\ry\te\r")
+  var player = in_catalog(forms.five_hats())
+  player.press("\rye\r")
   expect player.app.stage is :entering(_) and player.shows("The bag is empty")
   player.press("8\r")
   expect player.shows("1 hat in all")
 }
 
 test "a surprise keeps the chosen stripes, and going back returns to them" {
-  var player = in_small_catalog()
+  var player = in_catalog(forms.five_hats())
   player.press("{down}\r")
   for _ in 0..5 {
     player.press("s")
@@ -250,7 +234,7 @@ test "a surprise keeps the chosen stripes, and going back returns to them" {
 }
 
 test "a number finds its hat, wherever the knitter is" {
-  var player = in_small_catalog()
+  var player = in_catalog(forms.five_hats())
   player.press("\rg4\r")
   expect player.shows("Hat No. 4") and player.shows("Rows 1-5 ██ cream 5 rows")
   player.press(backspace)
@@ -300,7 +284,7 @@ test "a damaged number can be mended" {
 }
 
 fn expect_title_to_find_its_hat(colors: Colors, hat_rows: HatRows) {
-  var player = with_plenty(colors, Tastes { hat_rows }, (80, 24))
+  var player = Player.new(forms.plenty(colors, Tastes { hat_rows }))
   player.press("\rs")
   page = player.app.hat_to_print() else panic("there's a surprise")
   player.press("{backspace}g{pattern.lines(page.value)[0][0].text}\r")
@@ -320,7 +304,7 @@ test "a title from the largest catalog, which is wider than the dialog, finds it
 }
 
 test "a number that names no hat is refused" {
-  var player = in_small_catalog()
+  var player = in_catalog(forms.five_hats())
   (typed, message) = each(
     ("", not_a_number),
     ("0", no_such_hat),
@@ -337,7 +321,7 @@ test "a number that names no hat is refused" {
 }
 
 test "a refusal goes away when the number is corrected" {
-  var player = in_small_catalog()
+  var player = in_catalog(forms.five_hats())
   player.press("g40\r{backspace}")
   expect not player.shows("No hat has that number")
 }
@@ -355,7 +339,7 @@ table Edit | keys: Str {
 }
 
 test "the dialog says why it refused a text, and only under that text" (edits: List<Edit>) {
-  var player = in_small_catalog(), refused: Text? = none
+  var player = in_catalog(forms.five_hats()), refused: Text? = none
   player.press("g2\rg")
   for step in edits {
     typed = copy (player.app.question else panic("the dialog is open")).typed
@@ -379,19 +363,19 @@ test "the dialog says why it refused a text, and only under that text" (edits: L
 }
 
 test "a pasted number of thousands of digits is refused" {
-  var player = in_small_catalog()
+  var player = in_catalog(forms.five_hats())
   player.press("g{paste("9".repeat(5010))}\r")
   expect player.shows("No hat has that number")
 }
 
 test "leading zeros make no difference, however many there are" {
-  var player = in_small_catalog()
+  var player = in_catalog(forms.five_hats())
   player.press("g{paste(each("0", "0,00", "0".repeat(5010)) + "4")}\r")
   expect player.shown_number() == 4
 }
 
 test "left and right turn from hat to hat, and stop at the ends" {
-  var player = in_small_catalog()
+  var player = in_catalog(forms.five_hats())
   player.press("g2\r{left}{left}")
   expect player.shows("Hat No. 1")
   player.press(right.repeat(6))
@@ -399,7 +383,7 @@ test "left and right turn from hat to hat, and stop at the ends" {
 }
 
 test "up and down scroll a long pattern to either end" {
-  var player = with_six_colors((80, 24))
+  var player = Player.new(forms.six_colors())
   player.press("\rg1\r")
   expect player.shows("Hat No. 1 ") and not player.shows("Row 40")
   player.press(down.repeat(40))
@@ -415,7 +399,7 @@ test "a hat keeps its number when the same yarn is entered another way" {
 }
 
 test "the previews follow the highlighted stripe, and then the screen rests" {
-  var player = in_small_catalog()
+  var player = in_catalog(forms.five_hats())
   player.press(down + down)
   player.wait(3)
   expect player.shows("With this stripe No. 3") and player.session.next_timeout() is none
@@ -437,7 +421,7 @@ fn rows_of(stripes: [(Color, Int)]) -> List<Color> {
 }
 
 test "the pictures are of the highlighted stripe, of a hat under it and of the finished hat" {
-  var player = in_small_catalog()
+  var player = in_catalog(forms.five_hats())
   player.press(down.repeat(3))
   player.wait(3)
   fourth = rows_of([(:cream, 5), (:white, 3)])
@@ -482,7 +466,7 @@ type Lines = Int where 24 <= it <= 50
 
 // Visits each screen of a catalog of `colors` to the power of `hat_rows` hats.
 fn expect_nothing_cut_off(colors: Colors, hat_rows: HatRows, size: (Int, Int), moves: Int) {
-  var player = with_plenty(colors, Tastes { hat_rows }, size)
+  var player = Player.new(forms.plenty(colors, Tastes { hat_rows }), size)
   count = player.app.setup().count.decimal()
   expect not player.shows("…")
 
@@ -543,7 +527,7 @@ test "each screen names its keys" {
 
 test "a screen of any size can be drawn" (columns: u8, rows: u8) {
   set_time_limit(120s)
-  var player = in_small_catalog()
+  var player = in_catalog(forms.five_hats())
   player.session.resize((Int(columns), Int(rows)))
   for keys in ["", "g", escape, "b", escape, "s", "k", right, "x", escape, "s", "y"] {
     player.press(keys)
@@ -555,7 +539,7 @@ test "a screen of any size can be drawn" (columns: u8, rows: u8) {
 
 test "no keys or clicks show a hat that the bag can't make" (choices: List<u8>) {
   set_time_limit(120s)
-  var player = in_small_catalog()
+  var player = in_catalog(forms.five_hats())
   for choice in choices {
     events = player.session.active_events()
     player.session.send_event(events[choice % events.size])
@@ -568,9 +552,7 @@ test "no keys or clicks show a hat that the bag can't make" (choices: List<u8>) 
 }
 
 test "a surprise is any hat from here, whichever stripe is highlighted" with Random = EveryByte {} {
-  // With stripes of 1 or more, 2 rows of white and 6 of cream make 28 hats, and Nos. 8 to 13 begin
-  // with one row of cream.
-  var player = after("e2{down}6\t{left.repeat(20)}{down}{left}\r")
+  var player = in_catalog(forms.twenty_eight_hats())
   (keys, first, count) = each(("", 1, 28), ("{right}\r", 8, 6))
   player.press(keys + each("", down))
 
@@ -584,7 +566,7 @@ test "a surprise is any hat from here, whichever stripe is highlighted" with Ran
 }
 
 test "a surprise keeps the chosen stripes after a look at another hat" {
-  var player = in_small_catalog()
+  var player = in_catalog(forms.five_hats())
   player.press("{down}\rg4\r{right}s")
   expect player.shown_number() == 2
 }
@@ -602,7 +584,7 @@ table Stroke | keys: Str {
 // Returns the screen that these piles of keys lead to, and how many draws they took.
 fn outcome_of(piles: [Text]) -> (Text, u8) {
   with Random = EveryByte {} {
-    var player = after("e2{down}6\t{left.repeat(20)}{down}{left}\r")
+    var player = in_catalog(forms.twenty_eight_hats())
     for pile in piles { player.press(pile) }
     (player.screen, Random.next)
   }
@@ -630,12 +612,6 @@ test "each pile of a held s brings a new hat" {
 
 test "in the dialog, every s is typed" { expect after("\rsgsss").app.question?.typed == "sss" }
 
-// This makes 9 hats.
-fn with_small_bag() -> Player {
-  bag = Bag.of([(:white, 8), (:red, 8), (:sky, 8)])
-  Player.new(Setup.new(bag, Tastes { hat_rows: 8, thinnest: 4, thickest: 8 }))
-}
-
 // The example bag, with a hat of 16 rows.
 fn with_short_hat() -> Player { after("\t{left.repeat(12)}") }
 
@@ -661,8 +637,7 @@ test "a finished hat says what keeping it leaves" {
 test "a long count of what's left goes by its name, unless the screen is wide" {
   (columns, count) =
     each((80, "1.4 quindecillion"), (121, Integer.from_int(16).pow(40).decimal().with_commas()))
-  bag = Bag.of(Color.all.map(color => (color, BallRows(999))))
-  var player = Player.new(Setup.new(bag, Tastes { hat_rows: 40 }), (columns, 24))
+  var player = Player.new(forms.fullest_bag(Tastes { hat_rows: 40 }), (columns, 24))
   player.press("\rg1\r")
   player.wait(4)
   expect player.shows("Keeping it leaves 15,944 rows, and {count} hats to choose from.")
@@ -706,7 +681,7 @@ test "keeping a hat starts the catalog of what's left, and holding k keeps just 
 }
 
 test "a hat can be kept however it was reached, and k does nothing elsewhere" {
-  var player = with_small_bag()
+  var player = Player.new(forms.nine_hats())
   player.press("k\rk\rk")
   expect player.app.batch.is_empty() and player.shows("Choose stripe 2")
   player.press(each("\r", "s", "g9\r", "s{right}"))
@@ -716,7 +691,7 @@ test "a hat can be kept however it was reached, and k does nothing elsewhere" {
 }
 
 test "a hat is already in the batch if it has the same stripes, whatever its number" {
-  var player = with_small_bag()
+  var player = Player.new(forms.nine_hats())
   player.press("\rg4\r")
   expect player.stripes() == "red 4, white 4" and not player.shows("Already")
   player.press("k")
@@ -855,7 +830,7 @@ test "nothing is cut off in the batch when it has all of its messages" {
 test "nothing is cut off in the batch, with every color and long numbers" {
   set_time_limit(120s)
   tastes = Tastes { hat_rows: each(28, 30, 40), thinnest: 2 }
-  var player = Player.new(Setup.new(Bag.of(Color.all.map(color => (color, BallRows(999)))), tastes))
+  var player = Player.new(forms.fullest_bag(tastes))
   player.press("\r{"sk".repeat(6)}b")
   for color in Color.all {
     expect player.shows("{color.name} {player.app.setup().bag.rows_of(color)}")
@@ -917,7 +892,7 @@ test "a catalog gives way to the form if the yarn that was put back leaves it no
 }
 
 test "a hat stays in the batch if the bag can't hold its rows" {
-  var player = with_small_bag()
+  var player = Player.new(forms.nine_hats())
   player.press("\r{keep("4")}y996\t{right.repeat(4)}\tbx")
   expect player.shows("The bag can't hold that much white.") and player.kept_lines().size == 1
   expect player.shows("Left in the bag: white 996, red 4, sky 8")
@@ -930,7 +905,7 @@ test "a hat stays in the batch if the bag can't hold its rows" {
 }
 
 test "a refusal names the first full color on the card, and only under its own hat" {
-  var player = with_small_bag()
+  var player = Player.new(forms.nine_hats())
   player.press("\r{keep("9")}{keep("3")}y999{down.repeat(4)}999\r\rbx")
   expect player.stripes() == "red 4, white 4" and player.shows("can't hold that much white.")
   player.press(up)
@@ -1028,7 +1003,7 @@ test "any run of keeping, putting back and changing the form agrees with a plan 
 }
 
 test "the catalog's keys work after k, and after x" {
-  var player = with_small_bag()
+  var player = Player.new(forms.nine_hats())
   player.press("\r{keep("9")}{each("", "{keep("1")}bx{escape}")}{down}\r")
   expect player.stripes() == "white 8"
 }
@@ -1043,8 +1018,7 @@ test "the keys and the batch's size take no line from the previews' numbers" {
 }
 
 test "a color that a hat leaves out stays on one line with its rows" {
-  bag = Bag.of(Color.all.map(color => (color, BallRows(999))))
-  var player = Player.new(Setup.new(bag, Tastes { hat_rows: each(8, 28, 40), thinnest: 8 }))
+  var player = Player.new(forms.fullest_bag(Tastes { hat_rows: each(8, 28, 40), thinnest: 8 }))
   player.press("\rg1\r" + each(down.repeat(20), "kb{right.repeat(5)}"))
   rows = (player.app.hat_to_print() else player.app.batch.pages[0]).hat.rows()
   lines = player.pattern_lines()
@@ -1078,7 +1052,7 @@ test "the yarn to pack follows the hat's order, and marks a ball that's used up"
 }
 
 test "after x, the selected hat's yarn to pack is still from its own bag" {
-  var player = with_white_and_red()
+  var player = Player.new(forms.two_hats())
   player.press("\r{keep("1")}{keep("2")}{keep("1")}{keep("2")}b{up}{up}x")
   expect ui.highlighted_text(player.frame) == "Hat 2: 8 rows, No. 1"
   expect player.yarn_to_pack() == ["  ██ white  4 of 12 rows", "  ██ red    4 of 12 rows"]
@@ -1100,7 +1074,7 @@ test "the longest lines of yarn to pack are whole beside the tallest hat, and in
 test "all 16 lines of yarn to pack can be scrolled to, even in the fullest batch screen" {
   set_time_limit(120s)
   tastes = Tastes { hat_rows: each(32, 40), thinnest: 2, thickest: 3, wants_every_color: true }
-  var player = Player.new(Setup.new(Bag.of(Color.all.map(color => (color, BallRows(999)))), tastes))
+  var player = Player.new(forms.fullest_bag(tastes))
   player.press("\rg1\r")
   rows = (player.app.hat_to_print() else panic("a hat is shown")).hat.rows()
 
@@ -1129,14 +1103,8 @@ test "the form comes back in the list and on the line that were left" {
   expect after("{down}\ry{right}").app.setup().bag.rows_of(:cream) == 17
 }
 
-// This makes 2 hats, each of which takes 4 rows of both colors.
-fn with_white_and_red() -> Player {
-  tastes = Tastes { hat_rows: 8, thinnest: 4, thickest: 4 }
-  Player.new(Setup.new(Bag.of([(:white, 20), (:red, 20)]), tastes))
-}
-
 test "the form keeps its place when a hat is kept or put back" {
-  var player = with_white_and_red()
+  var player = Player.new(forms.two_hats())
   player.press("\t{down}{down}\r{keep("1")}y{right}")
   expect player.app.setup().tastes.thickest == 5
   expect player.app.setup().bag == Bag.of([(:white, 16), (:red, 16)])
@@ -1231,14 +1199,14 @@ test "on every screen, byte 8 does just what byte 127 does, with or without Alt"
 ) {
   set_time_limit(120s)
   for place in Place.all {
-    var start = with_small_bag()
+    var start = Player.new(forms.nine_hats())
     start.press(place.keys)
     expect screens_with(ctrl_h, start, presses) == screens_with(backspace, start, presses)
   }
 }
 
 test "the form says how many rows the batch has taken out of the bag" {
-  var player = with_white_and_red()
+  var player = Player.new(forms.two_hats())
   player.press("\r{keep("1")}y")
   expect player.batch_line() == "1 hat in the batch. Its 8 rows are already out of the bag."
   player.press("\t{right.repeat(4)}\r")
