@@ -7,8 +7,7 @@ test "turning and going to a number show the right hat, whatever came before" (
   moves: List<Move>,
 ) {
   set_time_limit(120s)
-  listed = model.every_hat(world.bag(), world.tastes())
-    .sorted_by(rows => model.stripes_of(rows).map(((color, width)) => (Int(color), width)))
+  listed = model.hats_in_order(world.bag(), world.tastes())
   if listed.is_empty() { return }
 
   var browser = Browser.new(Setup.new(world.bag(), world.tastes()))

@@ -38,9 +38,7 @@ test "browsing meets every hat once, under the number that finds it" (
   probe: u16,
 ) {
   set_time_limit(120s)
-  listed = model.every_hat(world.bag(), world.tastes())
-    .map(rows => model.stripes_of(rows))
-    .sorted_by(stripes => stripes.map(((color, rows)) => (Int(color), rows)))
+  listed = model.hats_in_order(world.bag(), world.tastes()).map(rows => model.stripes_of(rows))
   front = front_page(world.bag(), world.tastes())
   pages = browse_all(front)
   expect pages.map(page => stripes_on(page)) == listed

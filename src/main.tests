@@ -3,6 +3,7 @@ import sockets { FakeSignals }
 import system { FakeEnv, FakeLog, FakeStdin, FakeStdout }
 import unix { FakeTerminal, SignalKind }
 import /test/keyboard { backspace, ctrl_c, ctrl_h, down, escape, left, right }
+import ./errands { Errand }
 import ./fakes { EveryByte }
 import ./forms
 import ./setup { Setup }
@@ -366,16 +367,6 @@ test "SIGINT and SIGTERM print them too, and the program ends by that signal" {
   expect Signals.exit_signal == signal and printed() == "{first_hat_kept}\n\n{second_hat_not_kept}"
 }
 
-table Step | keys: Str {
-  enter    | "\r"
-  surprise | "\rs"
-  keep     | "\rsk"
-  batch    | "b"
-  put_back | "bx"
-  escape   | escape
-  yarn     | "y"
-}
-
 type Leaving = key(Str) | signal(SignalKind)
 
 // Runs the program afresh, and returns what it prints.
@@ -395,10 +386,10 @@ fn printed_after(keys: Str, leaving: Leaving) -> Text {
   }
 }
 
-test "on any screen, Ctrl-C, SIGINT and SIGTERM print just what q does" (steps: [Step; 5]) {
+test "on any screen, Ctrl-C, SIGINT and SIGTERM print just what q does" (errands: [Errand; 5]) {
   set_time_limit(120s)
   run_as_written()
-  keys = enter(forms.two_hats()) + steps.map(step => step.keys).join("")
+  keys = enter(forms.two_hats()) + errands.map(errand => errand.keys).join("")
   by_q = printed_after(keys, :key("q"))
   for leaving in [Leaving.key(ctrl_c), :key("g{ctrl_c}"), :signal(:int), :signal(:term)] {
     expect printed_after(keys, leaving) == by_q
@@ -434,11 +425,11 @@ test "a hangup or SIGQUIT prints nothing, and ends the program by that signal" {
   expect Signals.exit_signal == signal and printed() == ""
 }
 
-test "quitting from the batch prints just what Esc and then q would" (steps: [Step; 5]) {
+test "quitting from the batch prints just what Esc and then q would" (errands: [Errand; 5]) {
   set_time_limit(120s)
   run_as_written()
   for last in ["b", "\rsb", "\rsbx"] {
-    keys = enter(forms.two_hats()) + steps.map(step => step.keys).join("") + last
+    keys = enter(forms.two_hats()) + errands.map(errand => errand.keys).join("") + last
     expect printed_after(keys, :key("q")) == printed_after(keys, :key("{escape}q"))
   }
 }

@@ -49,6 +49,12 @@ pub fn every_hat(bag: Bag, tastes: Tastes) -> List<List<Color>> {
   hats.filter(rows => is_tasteful(rows, bag, tastes))
 }
 
+// Every hat in the catalog's order, so that No. 1 is first.
+pub fn hats_in_order(bag: Bag, tastes: Tastes) -> List<List<Color>> {
+  every_hat(bag, tastes)
+    .sorted_by(rows => stripes_of(rows).map(((color, width)) => (Int(color), width)))
+}
+
 pub fn is_tasteful(rows: [Color], bag: Bag, tastes: Tastes) -> Bool {
   if not stripes_of(rows).all(((_, width)) => is_tasteful_width(width, tastes)) { return false }
   not tastes.wants_every_color or Color.all.all(color => bag.rows_of(color) == 0 or rows.has(color))
@@ -59,6 +65,10 @@ pub fn left_after(bag: Bag, rows: [Color]) -> Bag {
   var left = bag
   for color in rows { left.set(color, left.rows_of(color) - 1) }
   left
+}
+
+pub fn rows_of(stripes: [(Color, Int)]) -> List<Color> {
+  stripes.flat_map(((color, rows)) => List.filled(rows, color))
 }
 
 // Each stripe's color and width, as someone who looked at the hat would see them.
@@ -82,8 +92,7 @@ pub fn RowCounter.new(bag: Bag, tastes: Tastes) -> RowCounter { RowCounter { bag
 
 // How many hats begin with these stripes.
 pub fn RowCounter.hats_from(edit self, stripes: [(Color, Int)]) -> i128 {
-  rows = stripes.flat_map(((color, width)) => List.filled(width, color))
-  @count(rows, may_widen: false)
+  @count(rows_of(stripes), may_widen: false)
 }
 
 fn RowCounter.count(edit self, rows: [Color], may_widen: Bool) -> i128 {

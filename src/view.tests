@@ -4,6 +4,7 @@ import /test/keyboard {
   backspace, click, ctrl_h, ctrl_s, ctrl_u, down, escape, left, paste, right, shift_tab, up,
 }
 import ./counting
+import ./errands { Errand }
 import ./fakes { EveryByte }
 import ./forms
 import ./model
@@ -416,17 +417,13 @@ test "no hat turns up after a surprise is put away" {
   expect player.shows("Choose stripe 2, 26 rows to go") and player.app.hat_to_print() is none
 }
 
-fn rows_of(stripes: [(Color, Int)]) -> List<Color> {
-  stripes.flat_map(((color, rows)) => List.filled(rows, color))
-}
-
 test "the pictures are of the highlighted stripe, of a hat under it and of the finished hat" {
   var player = in_catalog(forms.five_hats())
   player.press(down.repeat(3))
   player.wait(3)
-  fourth = rows_of([(:cream, 5), (:white, 3)])
+  fourth = model.rows_of([(:cream, 5), (:white, 3)])
   expect onlooker.portraits(player.frame) == [
-    Portrait { rows: rows_of([(:cream, 5)]), caption: "With this stripe" },
+    Portrait { rows: model.rows_of([(:cream, 5)]), caption: "With this stripe" },
     Portrait { rows: fourth, caption: "No. 4" },
   ]
 
@@ -775,7 +772,8 @@ test "the last hat starts selected, and the picture and the pattern follow the s
   expect player.stripes() == "pink 4, yellow 4, pink 4, teal 4"
   player.press(up)
   expect player.stripes() == "cream 6, sky 4, cream 6" and player.shows("cream 12 of 16 rows")
-  expect onlooker.kept_portrait(player.frame) == rows_of([(:cream, 6), (:sky, 4), (:cream, 6)])
+  expect onlooker.kept_portrait(player.frame)
+    == model.rows_of([(:cream, 6), (:sky, 4), (:cream, 6)])
 }
 
 test "Esc from the batch returns to the same screen, with its focus and its scrolling" {
@@ -923,8 +921,7 @@ data Noted { number: Int, rows: List<Color>, bag: Bag, tastes: Tastes }
 type Planner { player: Player, bag: Bag, tastes: Tastes, kept: List<Noted> = [] }
 
 fn Planner.keep(edit self, probe: Int) {
-  listed = model.every_hat(@bag, @tastes)
-    .sorted_by(rows => model.stripes_of(rows).map(((color, width)) => (Int(color), width)))
+  listed = model.hats_in_order(@bag, @tastes)
   if listed.is_empty() { return }
 
   number = probe % listed.size + 1
@@ -1111,16 +1108,6 @@ test "the form keeps its place when a hat is kept or put back" {
   player.press("\rbx{escape}y{right}")
   expect player.app.setup().tastes.thickest == 6
   expect player.app.setup().bag == Bag.of([(:white, 20), (:red, 20)])
-}
-
-// None of these moves the highlight, even if it's pressed on the form.
-table Errand | keys: Str {
-  enter      | "\r"
-  keep       | "\rsk"
-  batch      | "b"
-  put_back   | "bx"
-  back       | escape
-  yarn       | "y"
 }
 
 // These are made in turn, from the top of the bag's list.
