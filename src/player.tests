@@ -51,6 +51,11 @@ pub fn in_catalog(form: Setup) -> Player {
   player
 }
 
+// The keys that keep the hat with this number, from anywhere in the catalog.
+pub fn keep(number: Str) -> Text { "g{number}\rk" }
+
+pub const no_hat_left = "What's left makes no hat."
+
 pub fn Player.shows(self, text: Str) -> Bool { @screen.words().list().join(" ").contains(text) }
 
 // The text that follows this many borders on each line, with any number that was wrapped joined up.
