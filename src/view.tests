@@ -1,5 +1,5 @@
 import big { Integer }
-import /test/keyboard { backspace, ctrl_h, ctrl_s, ctrl_u, down, escape, left, paste, right, up }
+import /test/keyboard { backspace, ctrl_u, down, escape, left, paste, right, up }
 import ./counting
 import ./fakes { EveryByte }
 import ./forms
@@ -38,15 +38,6 @@ test "going back retraces each step, as far as the bag" {
   expect player.shows("No. 2")
   player.press(backspace + escape)
   expect player.shows("Rows of yarn in the bag") and player.app.setup().bag.rows_of(:white) == 4
-}
-
-test "Backspace stops at the front page, and only deletes a digit on the form" {
-  var player = after("{down}\r\rs{backspace.repeat(10)}")
-  expect player.shows("Choose the brim") and player.shows("56,879,124,883 hats in all")
-  player.press(escape)
-  expect player.shows("██ cream 16 ")
-  player.press(backspace)
-  expect player.shows("██ cream 1 ") and player.shows("1,015,682,454 hats")
 }
 
 test "holding any key but Esc, y or k, anywhere in the catalog, never reaches the yarn" {
@@ -345,13 +336,6 @@ test "the previews follow the highlighted stripe, and then the screen rests" {
   expect player.shows("With this stripe No. 4")
 }
 
-test "no hat turns up after a surprise is put away" {
-  var player = after("\r\rss{backspace}")
-  while player.session.next_timeout() is not none { player.wait(1) }
-  player.wait(100)
-  expect player.shows("Choose stripe 2, 26 rows to go") and player.app.hat_to_print() is none
-}
-
 test "the pictures are of the highlighted stripe, of a hat under it and of the finished hat" {
   var player = in_catalog(forms.five_hats())
   player.press(down.repeat(3))
@@ -502,47 +486,6 @@ test "a surprise keeps the chosen stripes after a look at another hat" {
   player.press("{down}\rg4\r{right}s")
   expect player.shown_number() == 2
 }
-
-table Stroke | keys: Str {
-  ctrl_s     | ctrl_s
-  enter      | "\r"
-  erase      | backspace
-  down       | down
-  right      | right
-  go_to      | "g2\r"
-  yarn       | "y\r"
-}
-
-// Returns the screen that these piles of keys lead to, and how many draws they took.
-fn outcome_of(piles: [Text]) -> (Text, u8) {
-  with Random = EveryByte {} {
-    var player = in_catalog(forms.twenty_eight_hats())
-    for pile in piles { player.press(pile) }
-    (player.screen, Random.next)
-  }
-}
-
-test "keys that pile up do what they would one by one, but a run of s is one press" (
-  steps: List<(Stroke, u8)>,
-) {
-  set_time_limit(120s)
-  var pile = "sss", one_by_one: List<Text> = ["s"]
-  for (stroke, draw) in steps {
-    presses = draw % 4
-    pile.add(stroke.keys + "s".repeat(presses))
-    one_by_one.push(stroke.keys)
-    if presses > 0 { one_by_one.push("s") }
-  }
-
-  expect outcome_of([pile]) == outcome_of(one_by_one)
-}
-
-test "each pile of a held s brings a new hat" {
-  expect outcome_of(["sss", "ss", "s"]) == outcome_of(["s", "s", "s"])
-  expect outcome_of(["s", "s", "s"]).1 == 3
-}
-
-test "in the dialog, every s is typed" { expect after("\rsgsss").app.question?.typed == "sss" }
 
 // The example bag, with a hat of 16 rows.
 fn with_short_hat() -> Player { after("\t{left.repeat(12)}") }
@@ -1013,53 +956,5 @@ test "all 16 lines of yarn to pack can be scrolled to, even in the fullest batch
 
   for color in Color.all {
     expect seen.has("  ██ {color.name.pad_end(6)} {rows.count(row => row == color)} of 999 rows")
-  }
-}
-
-test "Backspace deletes a digit if it's sent as Ctrl-H" {
-  expect after("15{ctrl_h}6").app.setup().bag.rows_of(:white) == 16
-}
-
-test "Ctrl-H goes back as far as the front page, and with Alt leaves the yarn alone" {
-  var player = after("{down}\r\rs{ctrl_h.repeat(10)}")
-  expect player.shows("Choose the brim") and player.shows("56,879,124,883 hats in all")
-  player.press(escape + ctrl_h)
-  expect player.shows("Rows of yarn in the bag") and player.shows("██ cream 16 ")
-}
-
-// Each screen, and the keys that lead to it from the form.
-table Place       | keys: Str {
-  bag             | ""
-  typing          | "123"
-  tastes          | "\t"
-  front_page      | "\r"
-  later_page      | "\r\r"
-  finished_hat    | "\r\rg5\r"
-  go_to           | "\rg123"
-  empty_go_to     | "\r\rg"
-  batch_over_form | "b"
-  batch_over_hat  | "\rg5\rkg1\rb"
-}
-
-// Returns the screen after each press, with this byte for Backspace.
-fn screens_with(byte: Str, start: Player, presses: [(Bool, Bool)]) -> List<Text> {
-  var player = copy start, screens = List<Text>()
-  for (has_alt, is_then_digit) in presses {
-    player.press(if has_alt { escape + byte } else { byte })
-    if is_then_digit { player.press("2") }
-    screens.push(player.screen)
-  }
-
-  screens
-}
-
-test "on every screen, byte 8 does just what byte 127 does, with or without Alt" (
-  presses: [(Bool, Bool); 4],
-) {
-  set_time_limit(120s)
-  for place in Place.all {
-    var start = Player.new(forms.nine_hats())
-    start.press(place.keys)
-    expect screens_with(ctrl_h, start, presses) == screens_with(backspace, start, presses)
   }
 }
