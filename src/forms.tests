@@ -25,6 +25,12 @@ pub fn twenty_eight_hats() -> Setup {
   Setup.new(Bag.of([(:white, 2), (:cream, 6)]), Tastes { hat_rows: 8, thickest: 8 })
 }
 
+// The example bag, with a hat of 16 rows. There's yarn to keep three.
+pub fn short_hat() -> Setup {
+  example = Setup.example()
+  Setup.new(example.bag, Tastes { ..example.tastes, hat_rows: 16 })
+}
+
 // 40 rows of each of the card's first colors, which no one hat can run out of.
 pub fn plenty(colors: Int, tastes: Tastes) -> Setup {
   Setup.new(Bag.of(Color.all[..colors].map(color => (color, BallRows(40)))), tastes)
