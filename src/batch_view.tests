@@ -3,7 +3,7 @@ import /test/keyboard { backspace, down, escape, right, up }
 import ./forms
 import ./model
 import ./onlooker
-import ./player { Player, after, keep, no_hat_left }
+import ./player { Player, after, in_catalog, keep, no_hat_left }
 import ./printout
 import ./tastes { Tastes }
 import ./yarn { Bag, Color }
@@ -93,6 +93,19 @@ test "the last hat starts selected, and the picture and the pattern follow the s
   expect player.stripes() == "cream 6, sky 4, cream 6" and player.shows("cream 12 of 16 rows")
   expect onlooker.kept_portrait(player.frame)
     == model.rows_of([(:cream, 6), (:sky, 4), (:cream, 6)])
+}
+
+test "the list leaves out a number that doesn't fit, and the pattern has all of it" {
+  set_time_limit(120s)
+  (number, line) = each(
+    ("1,461,501,637,330,902,918,203,684,832,716,283,019,655,932,542,976", "Hat 1: 40 rows"),
+    ("1", "Hat 1: 40 rows, No. 1"),
+  )
+  var player = in_catalog(forms.fullest_bag(Tastes { hat_rows: 40 }))
+  player.press("{keep(number)}b")
+  expect player.kept_lines() == [line]
+  expect player.pattern_lines().join(" ").replace(", ", ",").starts_with("Hat No. {number} ")
+  if number != "1" { expect player.stripes() == "black 40" }
 }
 
 test "each of 49 tall hats can be selected, seen and read to its end" {

@@ -254,6 +254,29 @@ test "the batch is printed, then what's left, and then the hat on the screen" {
     """
 }
 
+test "a hat that's already in the batch is printed again, with the bag that's left" {
+  run_as_written()
+  Stdin.after(1s, "{enter(forms.two_hats())}\rg1\rkg1\r")
+  Stdin.after(2s, "q")
+  expect main() == 0 and Stdout.out.contains("Already in the batch.")
+  expect printed() == """
+    {first_hat_kept}
+
+    Not in the batch:
+    Hat No. 1
+
+    Knit from the brim up:
+      Rows 1-4    ██ white  4 rows
+      Rows 5-8    ██ red    4 rows
+
+    Yarn to pack:
+      ██ white  4 of 16 rows
+      ██ red    4 of 16 rows
+
+    Tastes: 8 rows, in stripes of 4 to 4
+    """
+}
+
 test "kept hats are printed in order, each with the bag that it came from" {
   run_as_written()
   Stdin.after(1s, "\t{left.repeat(12)}\rg301,762\rkkkkkg535,426\rkg1\rkq")

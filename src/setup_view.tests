@@ -1,5 +1,5 @@
 // The form.
-import /test/keyboard { backspace, click, down, escape, left, right, shift_tab }
+import /test/keyboard { backspace, click, down, escape, left, paste, right, shift_tab, up }
 import ./counting
 import ./errands { Errand }
 import ./forms
@@ -20,6 +20,20 @@ test "the first digit replaces a ball's rows, and they stay in range" {
   expect after("{down}{backspace}2").app.setup().bag.rows_of(:cream) == 12
   expect after("9999{right}").app.setup().bag.rows_of(:white) == 999
   expect after("{left}{right}").app.setup().bag.rows_of(:white) == 1
+}
+
+test "a digit that would pass 999 is ignored, an arrow ends a number, and a paste does nothing" {
+  var player = after("")
+  for (keys, rows) in [
+    ("1200", 120),
+    (right, 121),
+    ("5", 5),
+    ("{down}{up}7", 7),
+    (paste("24"), 7),
+  ] {
+    player.press(keys)
+    expect player.app.setup().bag.rows_of(:white) == rows and player.shows("██ white {rows} ")
+  }
 }
 
 test "a number starts afresh after leaving the bag and coming back" {
@@ -50,6 +64,20 @@ test "the thinnest and thickest stripes never cross" {
   expect after("\t{down}{down}{left.repeat(9)}").app.setup().tastes.thinnest == 1
 }
 
+test "the tastes stop at the ends of their ranges, and no catalog opens without a hat" {
+  var player = after("\t{right.repeat(20)}")
+  expect player.shows("Rows in the hat ‹ 40 ›") and player.shows(" 600,387,098,954,960 hats")
+  player.press(left.repeat(40))
+  expect player.shows("Rows in the hat ‹ 8 ›") and player.shows(" 904 hats")
+  player.press(down + right.repeat(50))
+  expect player.shows("Thinnest stripe ‹ 40 ›") and player.shows("Thickest stripe ‹ 40 ›")
+  expect player.shows(" 0 hats")
+
+  before = copy player.screen
+  player.press("\r")
+  expect player.app.stage is :entering(_) and player.screen == before
+}
+
 // ## What it shows
 
 test "the form shows the yarn and tastes that it holds" {
@@ -71,6 +99,16 @@ test "the form shows the yarn and tastes that it holds" {
     "Rows in the hat ‹ 12 › Thinnest stripe ‹ 3 › Thickest stripe ‹ 7 › "
       + "Even stripes only ‹ {even} › Use every color ‹ {all} ›"
   )
+}
+
+test "a count of a million or more is also given by name" {
+  bag = Bag.of([(:white, 20), (:red, 20)])
+  var player = Player.new(Setup.new(bag, Tastes { hat_rows: 20, thickest: 20 }))
+
+  // `panel` drops the space after each comma.
+  expect player.panel(3).ends_with(" 1,048,576 hats That's 1.0 million,and no two are alike.")
+  player.press("\t{left}")
+  expect player.panel(3).ends_with(" 524,288 hats")
 }
 
 test "it says why there are no hats" {

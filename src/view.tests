@@ -480,6 +480,20 @@ test "a surprise is any hat from here, whichever stripe is highlighted" with Ran
   expect picks == Map.of(List.filled_by(count, at => first + at), number => (number, 2))
 }
 
+test "the stripe that finishes a hat doesn't narrow a surprise" with Random = EveryByte {} {
+  var player = in_catalog(forms.five_hats())
+  player.press("{down.repeat(4)}\r")
+  expect player.shown_number() == 5 and player.stripes() == "cream 8"
+
+  var seen = Set<Int>()
+  for _ in 0..10 {
+    player.press("s")
+    seen.add(player.shown_number() else panic("no hat is shown"))
+  }
+
+  expect seen == Set.of([1, 2, 3, 4, 5])
+}
+
 test "a surprise keeps the chosen stripes after a look at another hat" {
   var player = in_catalog(forms.five_hats())
   player.press("{down}\rg4\r{right}s")
