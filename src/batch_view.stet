@@ -1,7 +1,7 @@
 // The batch's screen: the kept hats, the selected one in full, and what's left in the bag.
 import extra/term_ui as ui
 import extra/tui { Style }
-import ./app { Review }
+import ./app { BatchScreen }
 import ./batch { Batch }
 import ./browser_view
 import ./catalog { Page }
@@ -17,20 +17,20 @@ const gap = 2
 // The most lines that `summary` takes across a whole screen.
 const summary_lines = 7
 
-pub fn show(batch: Batch, form: Setup, edit review: Review) {
+pub fn show(batch: Batch, form: Setup, edit screen: BatchScreen) {
   ui.with_size((columns, rows) => {
     if batch.is_empty() {
       ui.label("No hats kept yet.")
       ui.spacer()
-      summary(form, review, columns)
+      summary(form, screen, columns)
     } else {
-      kept_hats(batch, form, edit review, columns, rows)
+      kept_hats(batch, form, edit screen, columns, rows)
     }
   })
 }
 
-fn kept_hats(batch: Batch, form: Setup, edit review: Review, columns: Size, rows: Size) {
-  hat = batch.pages[review.selected].hat
+fn kept_hats(batch: Batch, form: Setup, edit screen: BatchScreen, columns: Size, rows: Size) {
+  hat = batch.pages[screen.selected].hat
   hat_width = columns / 3
   width = columns - hat_width - gap
 
@@ -38,25 +38,25 @@ fn kept_hats(batch: Batch, form: Setup, edit review: Review, columns: Size, rows
   is_tall = picture.lines_for(hat.tastes) + summary_lines > rows
   ui.row(height: :fill, gap: gap, () => {
     ui.column(width: :fill, () => {
-      hat_list(batch, edit review, width, rows / 4)
+      hat_list(batch, edit screen, width, rows / 4)
       ui.separator()
-      selected_pattern(batch, review.selected, width, rows / 4)
-      if is_tall { summary(form, review, width) }
+      selected_pattern(batch, screen.selected, width, rows / 4)
+      if is_tall { summary(form, screen, width) }
     })
 
     browser_view.portrait(hat, hat_width)
   })
 
-  if not is_tall { summary(form, review, columns) }
+  if not is_tall { summary(form, screen, columns) }
 }
 
-fn hat_list(batch: Batch, edit review: Review, width: Int, max_height: Size) {
+fn hat_list(batch: Batch, edit screen: BatchScreen, width: Int, max_height: Size) {
   count = batch.pages.size
-  selected = ui.list("kept", count, review.selected, height: :fixed(min(count, max_height)), at => {
+  selected = ui.list("kept", count, screen.selected, height: :fixed(min(count, max_height)), at => {
     ui.label(hat_line(batch.pages[at].value, at + 1, width - scrollbar))
   })
 
-  if selected != review.selected { (review.selected, review.refused) = (selected, none) }
+  if selected != screen.selected { (screen.selected, screen.refused) = (selected, none) }
 }
 
 // Part of a number would name another hat, so one that doesn't fit is left to the pattern.
@@ -77,14 +77,14 @@ fn selected_pattern(batch: Batch, at: Size, width: Int, step: Int) {
   if ui.is_pressed(:right) { ui.scroll_by(name, step) }
 }
 
-fn summary(form: Setup, review: Review, width: Int) {
+fn summary(form: Setup, screen: BatchScreen, width: Int) {
   ui.separator()
   ui.text(pattern.wrap_list(pattern.left_in_bag(form.bag), width))
   if form.count.is_zero() {
     ui.label("What's left makes no hat.", style: Style { bold: true })
   }
 
-  if review.refused is some(color) {
+  if screen.refused is some(color) {
     ui.label("The bag can't hold that much {color.name}.", style: ui.theme().error)
   }
 

@@ -21,7 +21,7 @@ test "an empty batch says so" {
   (keys, covers_hat) = each(("b", false), ("\rb", false), ("\rsb", true))
   player = after(keys)
   expect player.shows("No hats kept yet.") and not player.shows(no_hat_left)
-  expect (player.app.hat_to_print() is not none) == covers_hat
+  expect (player.app.finished_hat() is not none) == covers_hat
 }
 
 test "the batch opens when what's left makes no hat, and Esc then gives the form" {

@@ -2,7 +2,7 @@
 import big { Integer }
 import extra/term_ui as ui
 import extra/tui { Run, Style }
-import ./app { Question }
+import ./app { GoTo }
 import ./batch { Batch }
 import ./browser { Browser }
 import ./catalog { Page }
@@ -56,18 +56,16 @@ pub fn show(edit browser: Browser, batch: Batch) {
 }
 
 // Returns true when the dialog should close.
-pub fn ask_for_number(edit browser: Browser, edit question: Question) -> Bool {
+pub fn ask_for_number(edit browser: Browser, edit dialog: GoTo) -> Bool {
   var is_done = false
   ui.dialog("number", "Go to a hat", width: :fixed(72), () => {
     ui.text(numerals.span(browser.front().first, browser.front().last()), style: ui.theme().muted)
-    if ui.text_input("typed", edit question.typed, placeholder: "its number") {
-      is_done = numerals.parse(question.typed) is some(number) and browser.look_up(number)
-      if not is_done { question.refused = question.typed }
+    if ui.text_input("typed", edit dialog.typed, placeholder: "its number") {
+      is_done = numerals.parse(dialog.typed) is some(number) and browser.look_up(number)
+      if not is_done { dialog.refused = dialog.typed }
     }
 
-    if question.refused == question.typed {
-      ui.text(refusal(question.typed), style: ui.theme().error)
-    }
+    if dialog.refused == dialog.typed { ui.text(refusal(dialog.typed), style: ui.theme().error) }
 
     footer.keys([("← →", "move"), ("backspace", "delete"), ("enter", "go")])
     if ui.is_pressed(:escape, help: "cancel") { is_done = true }

@@ -29,7 +29,7 @@ test "a hat can be kept however it was reached, and k does nothing elsewhere" {
   player.press("k\rk\rk")
   expect player.app.batch.is_empty() and player.shows("Choose stripe 2")
   player.press(each("\r", "s", "g9\r", "s{right}"))
-  page = player.app.hat_to_print() else panic("a hat is shown")
+  page = player.app.finished_hat() else panic("a hat is shown")
   player.press("k")
   expect player.app.batch.pages == [page] and player.shows("Choose the brim")
 }

@@ -82,7 +82,7 @@ pub fn Player.choice_lines(self) -> List<Text> {
     .map(line => line.cut_text("│").0.replace("┃", "").words().list().join(" "))
 }
 
-pub fn Player.shown_number(self) -> Int? { (try @app.hat_to_print()).first.to_int() }
+pub fn Player.shown_number(self) -> Int? { (try @app.finished_hat()).first.to_int() }
 
 // The stripes in the pattern that's on the screen.
 pub fn Player.stripes(self) -> Text {

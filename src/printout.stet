@@ -42,7 +42,7 @@ pub fn lines(app: App) -> List<List<Run>> {
     out.push(pattern.plain(pattern.left_in_bag(app.setup().bag)))
   }
 
-  shown = app.hat_to_print() else return out
+  shown = app.finished_hat() else return out
   if not app.batch.is_empty() { out.append([[], pattern.plain("Not in the batch:")]) }
   out + pattern.lines(shown.value)
 }

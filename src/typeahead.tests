@@ -43,11 +43,11 @@ test "each pile of a held s brings a new hat" {
   expect outcome_of(["s", "s", "s"]).1 == 3
 }
 
-test "in the dialog, every s is typed" { expect after("\rsgsss").app.question?.typed == "sss" }
+test "in the dialog, every s is typed" { expect after("\rsgsss").app.go_to?.typed == "sss" }
 
 test "no hat turns up after a surprise is put away" {
   var player = after("\r\rss{backspace}")
   while player.session.next_timeout() is not none { player.wait(1) }
   player.wait(100)
-  expect player.shows("Choose stripe 2, 26 rows to go") and player.app.hat_to_print() is none
+  expect player.shows("Choose stripe 2, 26 rows to go") and player.app.finished_hat() is none
 }

@@ -1,7 +1,7 @@
 // Chooses the screen, and has what all screens share.
 import extra/term_ui as ui
 import extra/tui { Event }
-import ./app { App, Question }
+import ./app { App, GoTo }
 import ./backspace_key
 import ./batch_view
 import ./browser_view
@@ -41,26 +41,25 @@ pub fn show(edit app: App) {
   }
 
   drop_stray_keys(edit app)
-  if app.review is none { form_or_catalog(edit app) } else { batch_over_stage(edit app) }
+  if app.batch_screen is none { form_or_catalog(edit app) } else { batch_over_stage(edit app) }
   ui.key_help()
 }
 
 spec fn may_show(app: App, hat: Hat) -> Bool {
   app.setup().makes(hat)
-    or (app.review is not none and any page in app.batch.pages { page.hat == hat })
+    or (app.batch_screen is not none and any page in app.batch.pages { page.hat == hat })
 }
 
 fn form_or_catalog(edit app: App) {
   if edit app.stage is :browsing(browser) {
     browser_view.show(edit browser, app.batch)
-    if ui.is_pressed(:char('g'), help: "go to") { app.question = Question {} }
-    if edit app.question is some(question)
-        and browser_view.ask_for_number(edit browser, edit question) {
-      app.question = none
+    if ui.is_pressed(:char('g'), help: "go to") { app.go_to = GoTo {} }
+    if edit app.go_to is some(dialog) and browser_view.ask_for_number(edit browser, edit dialog) {
+      app.go_to = none
     }
 
     if backspace_key.is_pressed() { _ = browser.go_back() }
-    if app.hat_to_print() is not none and ui.is_pressed(:char('k'), help: "keep") { app.keep() }
+    if app.finished_hat() is not none and ui.is_pressed(:char('k'), help: "keep") { app.keep() }
     if ui.is_pressed(:escape, help: "back") { app.go_back() }
     if ui.is_pressed(:char('y'), help: "yarn") { app.close_catalog() }
   } else if edit app.stage is :entering(form) {
@@ -83,7 +82,7 @@ fn batch_over_stage(edit app: App) {
   }
 
   ui.dialog("batch", "The batch", width: :fill, height: :fill, () => {
-    if edit app.review is some(review) { batch_view.show(app.batch, form, edit review) }
+    if edit app.batch_screen is some(screen) { batch_view.show(app.batch, form, edit screen) }
     if not app.batch.is_empty() and ui.is_pressed(:char('x'), help: "put back") { app.put_back() }
     if ui.is_pressed(:escape, help: "back") { app.close_batch() }
     quit_key(app)
@@ -94,7 +93,7 @@ fn batch_over_stage(edit app: App) {
 fn quit_key(app: App) {
   // A page of choices has no room for the longer words.
   for_batch = if app.batch.is_empty() { "quit" } else { "quit & print" }
-  help = if app.hat_to_print() is none { for_batch } else { "quit and print" }
+  help = if app.finished_hat() is none { for_batch } else { "quit and print" }
   if ui.is_pressed(:char('q'), help: help) { ui.quit() }
 }
 
@@ -103,10 +102,11 @@ fn drop_stray_keys(edit app: App) {
   ui.intercept_keys(event => {
     match (app.typeahead.note(event, now), event) {
       // A held s repeats faster than a surprise is found, so the presses that pile up count as one.
-      (some(:char('s')), :key(:char('s'), :plain)) => app.question is none
+      (some(:char('s')), :key(:char('s'), :plain)) => app.go_to is none
 
       // This may be Alt and a key. One press mustn't both reach the form and change the yarn.
-      (some(:escape), _) if changes_form(event) => app.stage is :entering(_) and app.review is none
+      (some(:escape), _) if changes_form(event) =>
+        app.stage is :entering(_) and app.batch_screen is none
       else => false
     }
   })

@@ -179,7 +179,7 @@ test "a friend's number finds her hat, with or without its commas and its words"
     " Hat No. 50,963,211,378 ",
   )
   player = after("\rg{typed}\r")
-  expect player.shows("Hat No. 50,963,211,378 ") and player.app.question is none
+  expect player.shows("Hat No. 50,963,211,378 ") and player.app.go_to is none
   expect player.stripes()
     == "teal 2, pink 3, cream 4, yellow 3, cream 2, sky 3, teal 2, yellow 2, pink 2, cream 2, teal 3"
 }
@@ -188,7 +188,7 @@ test "a damaged number is refused, and opens no hat" {
   typed =
     each("50,963,21,378", "1,2,3,4", "1234,567", ",234", "1,234,", "1 234", "+5", "-1", "No.", "")
   player = after("\rg{typed}\r")
-  expect player.app.hat_to_print() is none and player.app.question?.typed == typed
+  expect player.app.finished_hat() is none and player.app.go_to?.typed == typed
   expect player.shows(not_a_number) and not player.shows(no_such_hat)
 }
 
@@ -212,9 +212,9 @@ test "a damaged number can be mended" {
 fn expect_title_to_find_its_hat(colors: Colors, hat_rows: HatRows) {
   var player = Player.new(forms.plenty(colors, Tastes { hat_rows }))
   player.press("\rs")
-  page = player.app.hat_to_print() else panic("there's a surprise")
+  page = player.app.finished_hat() else panic("there's a surprise")
   player.press("{backspace}g{pattern.lines(page.value)[0][0].text}\r")
-  expect player.app.hat_to_print()?.hat.rows() == page.hat.rows()
+  expect player.app.finished_hat()?.hat.rows() == page.hat.rows()
 }
 
 type FewColors = Int where 2 <= it <= 4
@@ -241,9 +241,9 @@ test "a number that names no hat is refused" {
     ("9".repeat(80), no_such_hat),
   )
   player.press("g{typed}\r")
-  expect player.shows(message) and player.app.hat_to_print() is none
+  expect player.shows(message) and player.app.finished_hat() is none
   player.press(escape)
-  expect player.app.question is none and player.shows("5 hats in all")
+  expect player.app.go_to is none and player.shows("5 hats in all")
 }
 
 test "a refusal goes away when the number is corrected" {
@@ -268,19 +268,19 @@ test "the dialog says why it refused a text, and only under that text" (edits: L
   var player = in_catalog(forms.five_hats()), refused: Text? = none
   player.press("g2\rg")
   for step in edits {
-    typed = copy (player.app.question else panic("the dialog is open")).typed
+    typed = copy (player.app.go_to else panic("the dialog is open")).typed
     player.press(step.keys)
     if step is :enter {
       if numerals.parse(typed)?.to_int() is some(number) and 1 <= number <= 5 {
-        expect player.app.question is none and player.shown_number() == number
+        expect player.app.go_to is none and player.shown_number() == number
         return
       }
 
       refused = typed
-      expect player.app.question?.typed == typed
+      expect player.app.go_to?.typed == typed
     }
 
-    is_refused = player.app.question?.typed == refused
+    is_refused = player.app.go_to?.typed == refused
     is_number = numerals.parse(refused else "") is not none
     expect player.shows(no_such_hat) == (is_refused and is_number)
     expect player.shows(not_a_number) == (is_refused and not is_number)
@@ -361,7 +361,7 @@ test "going to a preview's number finds the hat in its picture" (moves: [u8; 2])
     expect preview.rows.starts_with(previews[0].rows)
     player.press("g{preview.caption}\r")
     expect player.shows("Hat {preview.caption} ")
-    expect player.app.hat_to_print()?.hat.rows() == preview.rows
+    expect player.app.finished_hat()?.hat.rows() == preview.rows
     expect onlooker.portraits(player.frame) == [Portrait { rows: preview.rows }]
   }
 }
@@ -459,7 +459,7 @@ test "no keys or clicks show a hat that the bag can't make" (choices: List<u8>) 
     events = player.session.active_events()
     player.session.send_event(events[choice % events.size])
     player.wait(1)
-    page = player.app.hat_to_print() else continue
+    page = player.app.finished_hat() else continue
     (form, rows) = (player.app.setup(), page.hat.rows())
     expect rows.size == form.tastes.hat_rows and model.is_tasteful(rows, form.bag, form.tastes)
     expect rows.all(color => rows.count(row => row == color) <= form.bag.rows_of(color))
@@ -539,7 +539,7 @@ test "a slow count waits until turning stops, and is never that of another hat" 
     if keys == right { continue }
 
     player.wait(1)
-    rows = (player.app.hat_to_print() else panic("a hat is shown")).hat.rows()
+    rows = (player.app.finished_hat() else panic("a hat is shown")).hat.rows()
     count = counting.count_hats(model.left_after(bag, rows), tastes)
     expect player.shows(
       "Keeping it leaves 61 rows, and {numerals.exact(count)} hats to choose from."
@@ -560,7 +560,7 @@ test "both notes show beside the tallest hat, without scrolling" {
 
 test "in the dialog, the batch's keys are text" {
   player = after("\rsgkbx")
-  expect player.app.question?.typed == "kbx" and player.app.batch.is_empty()
+  expect player.app.go_to?.typed == "kbx" and player.app.batch.is_empty()
 }
 
 test "the keys and the batch's size take no line from the previews' numbers" {
@@ -575,7 +575,7 @@ test "the keys and the batch's size take no line from the previews' numbers" {
 test "a color that a hat leaves out stays on one line with its rows" {
   var player = Player.new(forms.fullest_bag(Tastes { hat_rows: each(8, 28, 40), thinnest: 8 }))
   player.press("\rg1\r" + each(down.repeat(20), "kb{right.repeat(5)}"))
-  rows = (player.app.hat_to_print() else player.app.batch.pages[0]).hat.rows()
+  rows = (player.app.finished_hat() else player.app.batch.pages[0]).hat.rows()
   lines = player.pattern_lines()
   for color in Color.all {
     expect lines.any(line => line.contains("{color.name} 999")) == not rows.has(color)
@@ -623,7 +623,7 @@ test "all 16 lines of yarn to pack can be scrolled to, even in the fullest batch
   tastes = Tastes { hat_rows: each(32, 40), thinnest: 2, thickest: 3, wants_every_color: true }
   var player = Player.new(forms.fullest_bag(tastes))
   player.press("\rg1\r")
-  rows = (player.app.hat_to_print() else panic("a hat is shown")).hat.rows()
+  rows = (player.app.finished_hat() else panic("a hat is shown")).hat.rows()
 
   // Keeping the hat and refilling the bag lets x add its refusal.
   (keys, scroll) = each(("", down), ("ky999bx", right))
