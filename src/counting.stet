@@ -46,7 +46,7 @@ pub fn count_hats(bag: Bag, tastes: Tastes) -> Integer {
 
   hat = Hat.new(bag, tastes)
   blocks = Blocks.new(tastes, tastes.hat_rows)
-  filled = Fillings.new(hat).with_balls(balls_left(hat), blocks)
+  filled = Fillings.new(hat).with_colors(quotas_for(hat), blocks)
   prove filled.limits == limits_for(hat)
   proof fillings.hats_are_fillings(limits_for(hat), bag, tastes, [])
   filled.ways[tastes.hat_rows][0]
@@ -66,68 +66,68 @@ pub fn tally_next_stripes(hat: Hat) -> List<Tally> {
     fillings.refusal_loses_no_hat(hat, stripe)
   }
 
-  tally_balls(hat, balls_left(hat), Fillings.new(hat), Blocks.new(hat.tastes, hat.rows_to_go()))
+  tally_colors(hat, quotas_for(hat), Fillings.new(hat), Blocks.new(hat.tastes, hat.rows_to_go()))
 }
 
 // The rest of a hat takes from `fewest` to `most` rows of this color.
-data Ball { color: Color, fewest: Int, most: Int }
+data Quota { color: Color, fewest: Int, most: Int }
 
-spec fn Ball.limit(self) -> Limit { Limit { fewest: @fewest, most: @most } }
+spec fn Quota.limit(self) -> Limit { Limit { fewest: @fewest, most: @most } }
 
-spec fn has_color(balls: [Ball], at: Int) -> Bool {
-  any ball in balls { Int(ball.color) == at }
+spec fn has_color(quotas: [Quota], at: Int) -> Bool {
+  any quota in quotas { Int(quota.color) == at }
 }
 
-spec fn is_by_color(balls: [Ball]) -> Bool {
-  every j in 0..balls.size {
-    every i in 0..j { Int(balls[i].color) < Int(balls[j].color) }
+spec fn is_by_color(quotas: [Quota]) -> Bool {
+  every j in 0..quotas.size {
+    every i in 0..j { Int(quotas[i].color) < Int(quotas[j].color) }
   }
 }
 
-fn balls_left(hat: Hat) -> List<Ball> {
+fn quotas_for(hat: Hat) -> List<Quota> {
   claim is_by_color(result)
-  claim every ball in result { ball.limit() == limit_for(hat, ball.color) }
+  claim every quota in result { quota.limit() == limit_for(hat, quota.color) }
   claim every at in 0..Color.all.size { has_color(result, at) or limits_for(hat)[at] == exactly(0) }
 
-  var balls = List<Ball>()
+  var quotas = List<Quota>()
   for done, color in Color.all {
-    invariant every ball in balls {
-      Int(ball.color) < done and ball.limit() == limit_for(hat, ball.color)
+    invariant every quota in quotas {
+      Int(quota.color) < done and quota.limit() == limit_for(hat, quota.color)
     }
 
     if hat.yarn_left(color) == 0 { continue }
     fewest = if hat.still_needs(color) { 1 } else { 0 }
-    balls.push(Ball { color, fewest, most: min(hat.yarn_left(color), hat.rows_to_go()) })
+    quotas.push(Quota { color, fewest, most: min(hat.yarn_left(color), hat.rows_to_go()) })
   }
 
-  balls
+  quotas
 }
 
-// `others` has every color but those in `balls`. Each color needs the fillings of all the rest, and
-// halving the list lets them share most of that work.
-fn tally_balls(hat: Hat, balls: [Ball], others: Fillings, blocks: Blocks) -> List<Tally> {
-  proved require is_by_color(balls) and others.is_for(hat) and others.matches(blocks)
-  proved require every ball in balls {
-    ball.limit() == limit_for(hat, ball.color) and others.limits[Int(ball.color)] == exactly(0)
+// `others` has every color but those in `quotas`. Each color needs the fillings of all the rest,
+// and halving the list lets them share most of that work.
+fn tally_colors(hat: Hat, quotas: [Quota], others: Fillings, blocks: Blocks) -> List<Tally> {
+  proved require is_by_color(quotas) and others.is_for(hat) and others.matches(blocks)
+  proved require every quota in quotas {
+    quota.limit() == limit_for(hat, quota.color) and others.limits[Int(quota.color)] == exactly(0)
   }
 
   proved require every at in 0..Color.all.size {
-    has_color(balls, at) or others.limits[at] == limits_for(hat)[at]
+    has_color(quotas, at) or others.limits[at] == limits_for(hat)[at]
   }
 
   claim are_right(result, hat) and is_in_order(result)
-  claim every tally in result { has_color(balls, Int(tally.stripe.color)) }
+  claim every tally in result { has_color(quotas, Int(tally.stripe.color)) }
   claim every stripe: Stripe {
-    if has_color(balls, Int(stripe.color)) { accounts_for(result, hat, stripe) }
+    if has_color(quotas, Int(stripe.color)) { accounts_for(result, hat, stripe) }
   }
 
-  if balls.is_empty() { return [] }
-  if balls is [ball] { return tally_ball(hat, ball, others, blocks) }
+  if quotas.is_empty() { return [] }
+  if quotas is [quota] { return tally_color(hat, quota, others, blocks) }
 
-  front = balls[..balls.size / 2]
-  back = balls[balls.size / 2..]
-  tally_balls(hat, front, others.with_balls(back, blocks), blocks)
-    + tally_balls(hat, back, others.with_balls(front, blocks), blocks)
+  front = quotas[..quotas.size / 2]
+  back = quotas[quotas.size / 2..]
+  tally_colors(hat, front, others.with_colors(back, blocks), blocks)
+    + tally_colors(hat, back, others.with_colors(front, blocks), blocks)
 }
 
 // Whether the table is made for the rest of this hat.
@@ -140,8 +140,8 @@ spec fn Fillings.matches(self, blocks: Blocks) -> Bool {
 }
 
 // Whether this color isn't in the table yet, and has no more rows than the table does.
-spec fn Fillings.can_add(self, ball: Ball) -> Bool {
-  @limits[Int(ball.color)] == exactly(0) and ball.fewest >= 0 and ball.most < @ways.size
+spec fn Fillings.can_add(self, quota: Quota) -> Bool {
+  @limits[Int(quota.color)] == exactly(0) and quota.fewest >= 0 and quota.most < @ways.size
 }
 
 // Whether these are the fillings of all the hat's colors but one.
@@ -149,31 +149,33 @@ spec fn Fillings.lacks_only(self, color: Color, hat: Hat) -> Bool {
   @is_for(hat) and @limits == limited(limits_for(hat), Int(color), 0, 0)
 }
 
-fn tally_ball(hat: Hat, ball: Ball, others: Fillings, blocks: Blocks) -> List<Tally> {
-  proved require ball.limit() == limit_for(hat, ball.color)
-  proved require others.lacks_only(ball.color, hat) and others.matches(blocks)
+fn tally_color(hat: Hat, quota: Quota, others: Fillings, blocks: Blocks) -> List<Tally> {
+  proved require quota.limit() == limit_for(hat, quota.color)
+  proved require others.lacks_only(quota.color, hat) and others.matches(blocks)
   claim are_right(result, hat) and is_in_order(result)
-  claim every tally in result { tally.stripe.color == ball.color }
+  claim every tally in result { tally.stripe.color == quota.color }
   claim every stripe: Stripe {
-    if stripe.color == ball.color { accounts_for(result, hat, stripe) }
+    if stripe.color == quota.color { accounts_for(result, hat, stripe) }
   } by {
     fillings.refusal_loses_no_hat(hat, stripe)
   }
 
   var tallies = List<Tally>()
-  for rows in 1..ball.most + 1 {
+  for rows in 1..quota.most + 1 {
     invariant every tally in tallies {
-      tally.stripe.color == ball.color and tally.stripe.rows < rows
+      tally.stripe.color == quota.color and tally.stripe.rows < rows
     }
 
     invariant every thinner: Stripe {
-      if thinner.color == ball.color and thinner.rows < rows { accounts_for(tallies, hat, thinner) }
+      if thinner.color == quota.color and thinner.rows < rows {
+        accounts_for(tallies, hat, thinner)
+      }
     }
 
-    stripe = Stripe { color: ball.color, rows }
+    stripe = Stripe { color: quota.color, rows }
     if not hat.can_take(stripe) { continue }
 
-    hats = count_under(hat, stripe, ball, others, blocks)
+    hats = count_under(hat, stripe, quota, others, blocks)
     if not hats.is_zero() { tallies.push(Tally { stripe, hats }) }
   }
 
@@ -181,14 +183,20 @@ fn tally_ball(hat: Hat, ball: Ball, others: Fillings, blocks: Blocks) -> List<Ta
 }
 
 // Counts the hats that go on with this stripe, by how many more rows its color has later.
-fn count_under(hat: Hat, stripe: Stripe, ball: Ball, others: Fillings, blocks: Blocks) -> Integer {
-  proved require hat.can_take(stripe) and ball.limit() == limit_for(hat, stripe.color)
+fn count_under(
+  hat: Hat,
+  stripe: Stripe,
+  quota: Quota,
+  others: Fillings,
+  blocks: Blocks,
+) -> Integer {
+  proved require hat.can_take(stripe) and quota.limit() == limit_for(hat, stripe.color)
   proved require others.lacks_only(stripe.color, hat) and others.matches(blocks)
   claim result.value() == hats_under(hat, stripe)
 
   to_go = hat.rows_to_go() - stripe.rows
   spec own = Int(stripe.color)
-  spec fewest = ball.fewest - stripe.rows
+  spec fewest = quota.fewest - stripe.rows
   var hats = Integer.from_int(0)
   proof {
     fillings.hopeless_limit(hat.tastes, limited(others.limits, own, fewest, -1), to_go, 0, own)
@@ -203,7 +211,7 @@ fn count_under(hat: Hat, stripe: Stripe, ball: Ball, others: Fillings, blocks: B
     )
   }
 
-  for later_rows in 0..ball.most - stripe.rows + 1 {
+  for later_rows in 0..quota.most - stripe.rows + 1 {
     invariant hats.value()
       == following(hat.tastes, limited(others.limits, own, fewest, later_rows - 1), to_go, 0, own)
 
@@ -236,7 +244,7 @@ fn count_under(hat: Hat, stripe: Stripe, ball: Ball, others: Fillings, blocks: B
   }
 
   prove fillings.spent(limits_for(hat), own, stripe.rows)
-    == limited(others.limits, own, fewest, ball.most - stripe.rows)
+    == limited(others.limits, own, fewest, quota.most - stripe.rows)
   proof fillings.hats_under_follow(hat, stripe)
   hats
 }
@@ -353,15 +361,15 @@ fn Fillings.new(hat: Hat) -> Fillings {
   Fillings { ways, tastes: proof_only(hat.tastes), limits: proof_only(no_colors()) }
 }
 
-fn Fillings.with_balls(self, balls: [Ball], blocks: Blocks) -> Fillings {
-  proved require @matches(blocks) and is_by_color(balls)
-  proved require every ball in balls { @can_add(ball) }
+fn Fillings.with_colors(self, quotas: [Quota], blocks: Blocks) -> Fillings {
+  proved require @matches(blocks) and is_by_color(quotas)
+  proved require every quota in quotas { @can_add(quota) }
   claim result.matches(blocks)
-  claim every ball in balls { result.limits[Int(ball.color)] == ball.limit() }
-  claim every at in 0..Color.all.size { has_color(balls, at) or result.limits[at] == @limits[at] }
+  claim every quota in quotas { result.limits[Int(quota.color)] == quota.limit() }
+  claim every at in 0..Color.all.size { has_color(quotas, at) or result.limits[at] == @limits[at] }
 
   var filled = self
-  for ball in balls { filled = filled.with_ball(ball, blocks) }
+  for quota in quotas { filled = filled.with_color(quota, blocks) }
   filled
 }
 
@@ -370,24 +378,24 @@ spec fn Fillings.weave(self, own_rows: Int, rows: Int, cuts: Int) -> Weave {
 }
 
 // The new color's blocks go among the cuts in any order, and are then cuts themselves.
-fn Fillings.with_ball(self, ball: Ball, blocks: Blocks) -> Fillings {
-  spec own = Int(ball.color)
-  proved require @matches(blocks) and @can_add(ball)
-  claim result.matches(blocks) and result.limits == limited(@limits, own, ball.fewest, ball.most)
+fn Fillings.with_color(self, quota: Quota, blocks: Blocks) -> Fillings {
+  spec own = Int(quota.color)
+  proved require @matches(blocks) and @can_add(quota)
+  claim result.matches(blocks) and result.limits == limited(@limits, own, quota.fewest, quota.most)
 
   var ways = @ways.map(row => List.filled(row.size, Integer.from_int(0)))
   proof fillings.always_hopeless(
     @tastes,
-    limited(@limits, own, ball.fewest, min(ball.fewest - 1, ball.most)),
+    limited(@limits, own, quota.fewest, min(quota.fewest - 1, quota.most)),
     own,
   )
-  for own_rows in ball.fewest..ball.most + 1 {
+  for own_rows in quota.fewest..quota.most + 1 {
     // The table keeps its shape, and has the fillings with fewer rows of the new color.
     invariant ways.size == @ways.size and has_room_for_cuts(ways, @tastes)
     invariant are_fillings(
       ways,
       @tastes,
-      limited(@limits, own, ball.fewest, min(own_rows - 1, ball.most)),
+      limited(@limits, own, quota.fewest, min(own_rows - 1, quota.most)),
     )
 
     spec fewer = ways
@@ -405,12 +413,12 @@ fn Fillings.with_ball(self, ball: Ball, blocks: Blocks) -> Fillings {
     prove every rows in 0..ways.size {
       every cuts in 0..ways[rows].size {
         ways[rows][cuts].value()
-          == fillings(@tastes, limited(@limits, own, ball.fewest, own_rows), rows, cuts)
+          == fillings(@tastes, limited(@limits, own, quota.fewest, own_rows), rows, cuts)
       }
     } by {
       weaving.adds_a_color(@weave(own_rows, rows, cuts), own, blocks.ways[own_rows].size)
       fillings.most_or_fewer(@tastes, @limits, rows, cuts, own, Limit {
-        fewest: ball.fewest,
+        fewest: quota.fewest,
         most: own_rows,
       })
     }
@@ -419,7 +427,7 @@ fn Fillings.with_ball(self, ball: Ball, blocks: Blocks) -> Fillings {
   Fillings {
     ways,
     tastes: @tastes,
-    limits: proof_only(limited(@limits, own, ball.fewest, ball.most)),
+    limits: proof_only(limited(@limits, own, quota.fewest, quota.most)),
   }
 }
 
