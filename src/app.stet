@@ -137,5 +137,5 @@ pub fn App.close_batch(edit self) {
 pub fn App.finished_hat(self) -> Frozen<Page>? {
   claim if result is some(page) { page.hat.is_finished() and @setup().makes(page.hat) }
 
-  if @stage is :browsing(browser) { browser.shown } else { none }
+  if @stage is :browsing(browser) { browser.shown?.page } else { none }
 }

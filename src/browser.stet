@@ -10,15 +10,16 @@ import ./tastes { max_hat_rows }
 // since the view copies all of its state at every key.
 data Bookmark { page: Frozen<Page>, selected: Size = 0, samples: List<Sample> = [] }
 
+// A finished hat, and the form as it would be if that were kept, once that's been counted.
+pub data ShownHat { page: Frozen<Page>, leftover: Setup? = none }
+
 pub type Browser {
   // The form, as it was when the catalog was opened.
   pub readonly setup: Setup,
   // The front page, and then one for each stripe that was chosen. None is a finished hat's.
   trail: List<Bookmark>,
   // A finished hat, which covers the trail until it's put away.
-  pub readonly shown: Frozen<Page>? = none,
-  // The form as it would be if that hat were kept, once that's been counted.
-  pub readonly leftover: Setup? = none,
+  pub readonly shown: ShownHat? = none,
   // The pages that led to the last number that was looked up. Neighboring hats share most of them.
   route: List<Frozen<Page>> = [],
 } where trail.size > 0
@@ -28,8 +29,12 @@ pub type Browser {
     every sample in mark.samples { @setup.makes(sample.page.hat) }
   }
   claim every page in @route { @setup.makes(page.hat) }
-  claim if @shown is some(page) { @setup.makes(page.hat) and page.hat.is_finished() }
-  claim if @leftover is some(left) { @shown is some(page) and left.is_left_of(@setup, page.hat) }
+  claim if @shown is some(shown) {
+    @setup.makes(shown.page.hat) and shown.page.hat.is_finished()
+  }
+  claim if @shown is some(shown) and shown.leftover is some(left) {
+    left.is_left_of(@setup, shown.page.hat)
+  }
   claim every method { @setup == old @setup }
   // The trail starts at the page that has every hat, and each of its pages has a highlighted
   // choice.
@@ -92,12 +97,12 @@ pub fn Browser.skip_color(edit self, step: Int) {
 
 pub fn Browser.choose(edit self) {
   spec was = old self
-  claim (if @trail.size > was.trail.size { some(@page()) } else { @shown }) is some(opened)
+  claim (if @trail.size > was.trail.size { some(@page()) } else { @shown?.page }) is some(opened)
     and opened.hat.stripes == was.page().hat.stripes + [was.page().choices[was.selected()].stripe]
 
   next = Frozen.of(@page().open(@selected()))
   if next.hat.is_finished() {
-    (@shown, @leftover) = (next, none)
+    @shown = ShownHat { page: next }
   } else {
     @trail.push(Bookmark { page: next })
   }
@@ -105,14 +110,14 @@ pub fn Browser.choose(edit self) {
 
 // Shows any hat that begins with the stripes that were chosen.
 pub fn Browser.surprise(edit self) {
-  claim @shown is some(found) and @page().hat.stripes.is_prefix_of(found.hat.stripes)
+  claim @shown?.page is some(found) and @page().hat.stripes.is_prefix_of(found.hat.stripes)
   claim identical(@trail, old @trail)
 
   // It's picked from the whole page, whatever is highlighted or was shown before.
   claim before surprise.pick(from) { from == (old self).page().value }
-  claim last surprise.pick returned picked and @shown is some(found) and found.value == picked
+  claim last surprise.pick returned picked and @shown?.page is some(found) and found.value == picked
 
-  (@shown, @leftover) = (Frozen.of(surprise.pick(@page().value)), none)
+  @shown = ShownHat { page: Frozen.of(surprise.pick(@page().value)) }
 }
 
 // Shows the hat that has this number, even if it doesn't begin with the chosen stripes. Returns
@@ -120,7 +125,7 @@ pub fn Browser.surprise(edit self) {
 pub fn Browser.look_up(edit self, number: Integer) -> Bool {
   claim result == (1 <= number.value() <= @setup.count.value())
   claim if result {
-    @shown is some(page) and page.first.value() == number.value()
+    @shown?.page is some(page) and page.first.value() == number.value()
   } else {
     @shown == old @shown
   }
@@ -140,23 +145,23 @@ pub fn Browser.look_up(edit self, number: Integer) -> Bool {
     @route.push(page)
   }
 
-  (@shown, @leftover) = (page, none)
+  @shown = ShownHat { page }
   true
 }
 
 // Shows the hat that's `step` numbers on from the one that's shown, unless the catalog ends first.
 pub fn Browser.turn(edit self, step: Int) {
-  if @shown is some(page) { _ = @look_up(page.first.add_int(step)) }
+  if @shown is some(shown) { _ = @look_up(shown.page.first.add_int(step)) }
 }
 
 pub fn Browser.count_leftover(edit self) {
-  if @shown is some(page) { @leftover = @setup.without(page.hat) }
+  if edit @shown is some(shown) { shown.leftover = @setup.without(shown.page.hat) }
 }
 
 // Puts a finished hat away, or else unpicks a stripe. Returns false if there's neither.
 pub fn Browser.go_back(edit self) -> Bool {
   if @shown is not none {
-    (@shown, @leftover) = (none, none)
+    @shown = none
   } else if @trail.size > 1 {
     _ = @trail.pop()
   } else {

@@ -34,9 +34,9 @@ test "turning and going to a number show the right hat, whatever came before" (
     }
 
     if browser.shown_number() is some(number) {
-      expect browser.shown?.hat.rows() == listed[number - 1]
+      expect browser.shown?.page.hat.rows() == listed[number - 1]
     }
   }
 }
 
-fn Browser.shown_number(self) -> Int? { (try @shown).first.to_int() }
+fn Browser.shown_number(self) -> Int? { (try @shown).page.first.to_int() }

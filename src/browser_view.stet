@@ -33,15 +33,15 @@ pub fn show(edit browser: Browser, batch: Batch) {
   claim browser.setup == (old browser).setup
 
   count_leftover(edit browser)
-  if browser.shown is some(finished) {
-    finished_hat(finished.value)
+  if browser.shown is some(shown) {
+    finished_hat(shown.page.value)
     ui.with_size(height: :fixed(1), (columns, _) => {
-      ui.label(leftover_note(finished.hat, browser.leftover?.count, columns))
+      ui.label(leftover_note(shown.page.hat, shown.leftover?.count, columns))
     })
 
     // These share a line, which leaves room for the tallest hat.
     ui.row(() => {
-      if batch.has_twin_of(finished.hat) { ui.label("Already in the batch.  ") }
+      if batch.has_twin_of(shown.page.hat) { ui.label("Already in the batch.  ") }
       footer.batch_size(batch)
     })
 
@@ -225,8 +225,10 @@ fn finished_hat(page: Page) {
 
 // A slow count waits until the knitter stops at a hat, so that it doesn't hold up her turning.
 fn count_leftover(edit browser: Browser) {
-  page = browser.shown else return
-  if browser.leftover is not none { return }
+  shown = browser.shown else return
+  if shown.leftover is not none { return }
+
+  page = shown.page
   if counting.is_quick(page.hat.bag, page.hat.tastes)
       or ui.every("count {page.first}", pause_before_counting) {
     browser.count_leftover()

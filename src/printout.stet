@@ -13,7 +13,7 @@ pub fn lines(app: App) -> List<List<Run>> {
   claim before pattern.lines(page) {
     (any kept in app.batch.pages { page == kept.value })
       or (app.stage is :browsing(browser)
-        and browser.shown is some(shown)
+        and browser.shown?.page is some(shown)
         and page == shown.value
         and app.setup().makes(page.hat))
   }
@@ -21,7 +21,7 @@ pub fn lines(app: App) -> List<List<Run>> {
   // No hat is lost. The printout has the whole pattern of every kept hat, and ends with that of the
   // catalog's finished hat, whatever is in front of it.
   claim every kept in app.batch.pages { has_pattern(result, kept.value) }
-  claim if app.stage is :browsing(browser) and browser.shown is some(shown) {
+  claim if app.stage is :browsing(browser) and browser.shown?.page is some(shown) {
     result.ends_with(pattern.lines(shown.value))
   }
 
