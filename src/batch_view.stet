@@ -10,6 +10,7 @@ import ./numerals
 import ./pattern
 import ./picture
 import ./setup { Setup }
+import ./wrapping
 
 const scrollbar = 1
 const gap = 2
@@ -79,7 +80,7 @@ fn selected_pattern(batch: Batch, at: Size, width: Int, step: Int) {
 
 fn summary(form: Setup, screen: BatchScreen, width: Int) {
   ui.separator()
-  ui.text(pattern.wrap_list(pattern.left_in_bag(form.bag), width))
+  ui.text(wrapping.wrap(pattern.left_in_bag(form.bag), width, :items).join("\n"))
   if form.count.is_zero() {
     ui.label("What's left makes no hat.", style: Style { bold: true })
   }

@@ -12,6 +12,7 @@ import ./hat { Hat }
 import ./numerals
 import ./pattern
 import ./picture
+import ./wrapping
 
 // What a choice's line has besides its count, with the panel's border and the scrollbar.
 const choice_margin = 17
@@ -120,7 +121,7 @@ fn page_summary(page: Page, width: Int) {
 }
 
 fn paragraph(text: Str, width: Int, style: Style) {
-  ui.text(numerals.wrap(text, width).join("\n"), style: style)
+  ui.text(wrapping.wrap(text, width).join("\n"), style: style)
 }
 
 fn choice_list(edit browser: Browser, width: Int) {
@@ -188,7 +189,7 @@ fn previews(edit browser: Browser, room: Int, height: Int) {
 }
 
 fn number_caption(number: Integer, width: Int) -> List<Text> {
-  numerals.wrap("No. {numerals.exact(number)}", width)
+  wrapping.wrap("No. {numerals.exact(number)}", width)
 }
 
 // Shows a hat over its caption, halfway down the screen. Hats stand level if their captions are
@@ -250,7 +251,7 @@ pub fn pattern_lines(page: Page, width: Int) {
   for line in pattern.lines(page) {
     match line {
       [run] if run.text.starts_with(pattern.spare_heading) =>
-        ui.text(pattern.wrap_list(run.text, width))
+        ui.text(wrapping.wrap(run.text, width, :items).join("\n"))
       [run] => paragraph(run.text, width, run.style)
       else => ui.styled_text(line)
     }

@@ -27,28 +27,6 @@ pub fn in_words(count: Integer) -> Text {
   "{digits[..whole]}.{digits[whole..whole + 1]} {thousands[(digits.size - 1) / 3 - 1]}"
 }
 
-// Splits text into lines of up to `width`, at a space or after a comma, so that a number that's too
-// long for one line breaks between its thousands.
-pub fn wrap(text: Str, width: Int) -> List<Text> {
-  var lines = List<Text>(), line = ""
-  for piece in text.replace(",", ",\n").replace(" ", " \n").split('\n') {
-    if not line.is_empty() and line.size + piece.trim_end().size > width {
-      lines.push(line.trim_end())
-      line.clear()
-    }
-
-    line.add(piece)
-  }
-
-  lines + [line]
-}
-
-test wrap {
-  "Nos. 1 to 56,879,124,883", 24 => ["Nos. 1 to 56,879,124,883"]
-  "Nos. 1 to 56,879,124,883", 20 => ["Nos. 1 to 56,879,", "124,883"]
-  "1,024 hats", 5                => ["1,024", "hats"]
-}
-
 // Returns the digits of a hat's number that's typed or pasted, or none if it isn't well written.
 // That's digits alone or with their usual commas, perhaps after "No." or "Hat No.".
 pub fn digits_of(text: Str) -> Text? {
@@ -121,11 +99,4 @@ test "each power of a thousand has its own name" {
     == "thousand million billion trillion quadrillion quintillion sextillion septillion "
       + "octillion nonillion decillion undecillion duodecillion tredecillion quattuordecillion "
       + "quindecillion"
-}
-
-test "wrapping a number loses none of it" (bytes: [u8; 21], width: u8) {
-  text = hats(big.Nat.from_bytes(bytes).to_integer())
-  lines = wrap(text, width)
-  expect lines.join(" ").replace(", ", ",") == text
-  expect lines.all(line => line.size <= max(width, 4))
 }

@@ -40,20 +40,6 @@ pub fn left_in_bag(bag: Bag) -> Text {
   "Left in the bag: {if colors.is_empty() { "nothing" } else { amounts(bag, colors) }}"
 }
 
-// Breaks lines only after commas, so that a color stays with its rows.
-pub fn wrap_list(text: Str, width: Int) -> Text {
-  var lines = List<Text>()
-  for item in text.replace(", ", ",\n").split('\n') {
-    if edit lines.last() is some(line) and line.size + 1 + item.size <= width {
-      line.add(" {item}")
-    } else {
-      lines.push(item)
-    }
-  }
-
-  lines.join("\n")
-}
-
 pub fn plain(take text: Text) -> List<Run> { [Run { text }] }
 
 fn row_range(first: Int, last: Int) -> Text {

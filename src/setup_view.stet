@@ -9,6 +9,7 @@ import ./numerals
 import ./picture
 import ./setup { Setup, Taste }
 import ./tastes { Tastes }
+import ./wrapping
 import ./yarn { Color }
 
 const rows_per_mark = 2
@@ -97,7 +98,7 @@ fn taste_value(wanted: Tastes, taste: Taste) -> Text {
 }
 
 fn outcome(form: Setup, width: Int) {
-  count = numerals.wrap(numerals.hats(form.count), width).join("\n")
+  count = wrapping.wrap(numerals.hats(form.count), width).join("\n")
   ui.text(count, style: Style { bold: true }, align: :center)
   ui.label(" ")
   if form.count.is_zero() {
