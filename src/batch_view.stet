@@ -3,14 +3,13 @@ import extra/term_ui as ui
 import extra/tui { Style }
 import ./app { BatchScreen }
 import ./batch { Batch }
-import ./browser_view
 import ./catalog { Page }
 import ./footer
 import ./numerals
 import ./pattern
 import ./picture
 import ./setup { Setup }
-import ./wrapping
+import ./widgets
 
 const scrollbar = 1
 const gap = 2
@@ -45,7 +44,7 @@ fn kept_hats(batch: Batch, form: Setup, edit screen: BatchScreen, columns: Size,
       if is_tall { summary(form, screen, width) }
     })
 
-    browser_view.portrait(hat, hat_width)
+    widgets.portrait(hat, hat_width)
   })
 
   if not is_tall { summary(form, screen, columns) }
@@ -71,7 +70,7 @@ fn hat_line(page: Page, place: Int, width: Int) -> Text {
 fn selected_pattern(batch: Batch, at: Size, width: Int, step: Int) {
   name = "pattern {at} of {batch.pages.size}"
   ui.scroll(name, takes_focus: false, () => {
-    browser_view.pattern_lines(batch.pages[at].value, width - scrollbar)
+    widgets.pattern_lines(batch.pages[at].value, width - scrollbar)
   })
 
   if ui.is_pressed(:left) { ui.scroll_by(name, -step) }
@@ -80,7 +79,7 @@ fn selected_pattern(batch: Batch, at: Size, width: Int, step: Int) {
 
 fn summary(form: Setup, screen: BatchScreen, width: Int) {
   ui.separator()
-  ui.text(wrapping.wrap(pattern.left_in_bag(form.bag), width, :items).join("\n"))
+  widgets.paragraph(pattern.left_in_bag(form.bag), width, breaks: :items)
   if form.count.is_zero() {
     ui.label("What's left makes no hat.", style: Style { bold: true })
   }

@@ -10,8 +10,8 @@ import ./counting { Tally }
 import ./footer
 import ./hat { Hat }
 import ./numerals
-import ./pattern
 import ./picture
+import ./widgets
 import ./wrapping
 
 // What a choice's line has besides its count, with the panel's border and the scrollbar.
@@ -116,12 +116,8 @@ fn page_title(page: Page) -> Text {
 
 fn page_summary(page: Page, width: Int) {
   scope = if page.hat.stripes.is_empty() { "in all" } else { "from here" }
-  paragraph("{numerals.hats(page.count)} {scope}", width, Style { bold: true })
-  paragraph(numerals.span(page.first, page.last()), width, ui.theme().muted)
-}
-
-fn paragraph(text: Str, width: Int, style: Style) {
-  ui.text(wrapping.wrap(text, width).join("\n"), style: style)
+  widgets.paragraph("{numerals.hats(page.count)} {scope}", width, Style { bold: true })
+  widgets.paragraph(numerals.span(page.first, page.last()), width, ui.theme().muted)
 }
 
 fn choice_list(edit browser: Browser, width: Int) {
@@ -137,7 +133,7 @@ fn choice_list(edit browser: Browser, width: Int) {
   count = page.choices[browser.selected()].hats
   if not fits(count, count_width) {
     ui.separator()
-    paragraph("Exactly {numerals.exact(count)}", width - border, ui.theme().muted)
+    widgets.paragraph("Exactly {numerals.exact(count)}", width - border, ui.theme().muted)
   }
 
   if ui.is_pressed(:left) { browser.skip_color(-1) }
@@ -176,13 +172,21 @@ fn previews(edit browser: Browser, room: Int, height: Int) {
   caption_lines = if is_numbered { number_lines } else { 1 }
 
   ui.row(width: :fill, gap: portrait_gap, padding: (1, 0), () => {
-    if not hat.is_finished() { portrait(hat, width, ["With this stripe"], caption_lines) }
+    if not hat.is_finished() {
+      widgets.portrait(hat, width, ["With this stripe"], caption_lines)
+    }
+
     for at in 0..browser.sample_count(slots) {
       match browser.samples().get(at) {
-        some(sample) if is_numbered =>
-          portrait(sample.page.hat, width, number_caption(sample.number, width), caption_lines)
-        some(sample) => portrait(sample.page.hat, width, ["One way to finish"], caption_lines)
-        none => portrait(hat, width, [], caption_lines)
+        some(sample) if is_numbered => widgets.portrait(
+          sample.page.hat,
+          width,
+          number_caption(sample.number, width),
+          caption_lines,
+        )
+        some(sample) =>
+          widgets.portrait(sample.page.hat, width, ["One way to finish"], caption_lines)
+        none => widgets.portrait(hat, width, [], caption_lines)
       }
     }
   })
@@ -192,35 +196,20 @@ fn number_caption(number: Integer, width: Int) -> List<Text> {
   wrapping.wrap("No. {numerals.exact(number)}", width)
 }
 
-// Shows a hat over its caption, halfway down the screen. Hats stand level if their captions are
-// given the same number of lines.
-pub fn portrait(hat: Hat, width: Int, caption: [Text] = [], caption_lines: Size = 0) {
-  if width <= 0 { return }
-  ui.column(width: :fixed(width), () => {
-    ui.spacer()
-    ui.canvas(
-      height: :fixed(picture.lines_for(hat.tastes)),
-      (edit frame) => picture.draw_hat(edit frame, hat),
-    )
-    ui.column(height: :fixed(caption_lines), () => {
-      for line in caption { ui.label(line, align: :center) }
-    })
-
-    ui.spacer()
-  })
-}
-
 fn finished_hat(page: Page) {
   ui.with_size((columns, _) => ui.row(height: :fill, () => {
     hat_width = min(columns / 2, picture.columns_for(page.hat.tastes) + 2 * portrait_gap)
     ui.panel("Pattern", width: :fill, padding: (1, 0), () => {
       ui.scroll(
         "pattern {page.first}",
-        () => pattern_lines(page, columns - hat_width - pattern_margin),
+        () => widgets.pattern_lines(page, columns - hat_width - pattern_margin),
       )
     })
 
-    ui.row(padding: (portrait_gap, 0), () => portrait(page.hat, hat_width - 2 * portrait_gap))
+    ui.row(
+      padding: (portrait_gap, 0),
+      () => widgets.portrait(page.hat, hat_width - 2 * portrait_gap),
+    )
   }))
 }
 
@@ -245,15 +234,4 @@ fn leftover_note(hat: Hat, count: Integer?, width: Int) -> Text {
   in_full = "{start}, and {numerals.hats(hats)} to choose from."
   if in_full.size <= width { return in_full }
   "{start}, and {numerals.in_words(hats)} hats to choose from."
-}
-
-pub fn pattern_lines(page: Page, width: Int) {
-  for line in pattern.lines(page) {
-    match line {
-      [run] if run.text.starts_with(pattern.spare_heading) =>
-        ui.text(wrapping.wrap(run.text, width, :items).join("\n"))
-      [run] => paragraph(run.text, width, run.style)
-      else => ui.styled_text(line)
-    }
-  }
 }

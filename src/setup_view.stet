@@ -9,7 +9,7 @@ import ./numerals
 import ./picture
 import ./setup { Setup, Taste }
 import ./tastes { Tastes }
-import ./wrapping
+import ./widgets
 import ./yarn { Color }
 
 const rows_per_mark = 2
@@ -98,8 +98,7 @@ fn taste_value(wanted: Tastes, taste: Taste) -> Text {
 }
 
 fn outcome(form: Setup, width: Int) {
-  count = wrapping.wrap(numerals.hats(form.count), width).join("\n")
-  ui.text(count, style: Style { bold: true }, align: :center)
+  widgets.paragraph(numerals.hats(form.count), width, Style { bold: true }, align: :center)
   ui.label(" ")
   if form.count.is_zero() {
     ui.text(form.advice(), align: :center)
