@@ -79,7 +79,7 @@ fn selected_pattern(batch: Batch, at: Size, width: Int, step: Int) {
 
 fn summary(form: Setup, screen: BatchScreen, width: Int) {
   ui.separator()
-  widgets.paragraph(pattern.left_in_bag(form.bag), width, breaks: :items)
+  widgets.pattern_line(pattern.left_in_bag(form.bag), width)
   if form.count.is_zero() {
     ui.label("What's left makes no hat.", style: Style { bold: true })
   }

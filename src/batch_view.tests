@@ -60,7 +60,7 @@ test "a catalog starts again only if the yarn has changed" {
   player.press(escape)
   expect player.shows("Choose the brim") and player.shows("139,058 hats in all")
 
-  printed = printout.lines(player.app).map(line => tui.format_runs(line, :plain))
+  printed = printout.lines(player.app).map(line => tui.format_runs(line.runs(), :plain))
   expect printed[0] == "Hat 1 of 1" and printed[1] == "Hat No. 535,426"
   expect printed.join("\n").contains(
     "Yarn to pack:\n  ██ pink   8 of 10 rows\n  ██ yellow 4 of 6 rows\n  ██ teal   4 of 8 rows\n\n"

@@ -33,7 +33,7 @@ fn run_on_screen(edit app: App) -> (ui.Ending, SignalKind?) {
 
 fn print_patterns(app: App) {
   palette = terminal.palette(:output)
-  for line in printout.lines(app) { Console.print(tui.format_runs(line, palette)) }
+  for line in printout.lines(app) { Console.print(tui.format_runs(line.runs(), palette)) }
 }
 
 fn main() -> u8 {

@@ -7,12 +7,28 @@ import ./picture
 import ./tastes { Tastes }
 import ./yarn { Bag, Color }
 
-pub const spare_heading = "Also in the bag:"
+// A line's kind tells a narrow screen where to break it.
+pub type Line =
+  | blank
+  | words(Run)
+  | amounts(Text)        // a list of colors, each with its rows
+  | swatched(List<Run>)  // a stripe, or a ball to pack
+
+pub fn Line.runs(self) -> List<Run> {
+  match self {
+    :blank => []
+    :words(run) => [run]
+    :amounts(text) => [Run { text }]
+    :swatched(runs) => runs
+  }
+}
+
+pub fn plain(take text: Text) -> Line { :words(Run { text }) }
 
 // Returns the pattern's lines. It ends with the yarn and tastes, which the hat's number depends on.
-pub fn lines(page: Page) -> List<List<Run>> {
+pub fn lines(page: Page) -> List<Line> {
   title = Run { text: "Hat No. {numerals.exact(page.first)}", style: Style { bold: true } }
-  var out: List<List<Run>> = [[title], [], plain("Knit from the brim up:")]
+  var out: List<Line> = [:words(title), :blank, plain("Knit from the brim up:")]
   var knitted = 0
   for stripe in page.hat.stripes {
     rows = row_range(knitted + 1, knitted + stripe.rows)
@@ -22,32 +38,31 @@ pub fn lines(page: Page) -> List<List<Run>> {
     knitted += stripe.rows
   }
 
-  out.append([[], plain("Yarn to pack:")])
+  out.append([:blank, plain("Yarn to pack:")])
   for ball in packing.balls_for(page.hat) { out.push(color_line("  ", ball.color, share_of(ball))) }
-  out.append([[], plain("Tastes: {in_words(page.hat.tastes)}")])
+  out.append([:blank, plain("Tastes: {in_words(page.hat.tastes)}")])
 
   // These aren't packed, but the number would name another hat without them.
   spare = packing.spare_colors(page.hat)
   if not spare.is_empty() {
-    out.push(plain("{spare_heading} {amounts(page.hat.bag, spare)}"))
+    out.push(:amounts("Also in the bag: {amounts(page.hat.bag, spare)}"))
   }
 
   out
 }
 
-pub fn left_in_bag(bag: Bag) -> Text {
+pub fn left_in_bag(bag: Bag) -> Line {
   colors = bag.colors()
-  "Left in the bag: {if colors.is_empty() { "nothing" } else { amounts(bag, colors) }}"
+  :amounts("Left in the bag: {if colors.is_empty() { "nothing" } else { amounts(bag, colors) }}")
 }
-
-pub fn plain(take text: Text) -> List<Run> { [Run { text }] }
 
 fn row_range(first: Int, last: Int) -> Text {
   if first == last { "Row {first}" } else { "Rows {first}-{last}" }
 }
 
-fn color_line(take before: Text, color: Color, after: Str) -> List<Run> {
-  [Run { text: before }, picture.swatch(color), Run { text: " {color.name.pad_end(6)} {after}" }]
+fn color_line(take before: Text, color: Color, after: Str) -> Line {
+  name = Run { text: " {color.name.pad_end(6)} {after}" }
+  :swatched([Run { text: before }, picture.swatch(color), name])
 }
 
 fn share_of(ball: Ball) -> Text {

@@ -2,7 +2,9 @@ import big { Integer }
 import ./model { SmallWorld }
 import ./yarn { BallRows }
 
-fn printed(page: Page) -> List<Text> { lines(page).map(line => tui.format_runs(line, :plain)) }
+fn printed(page: Page) -> List<Text> {
+  lines(page).map(line => tui.format_runs(line.runs(), :plain))
+}
 
 test "a pattern has the hat's number, its rows, and what the number depends on" {
   tastes = Tastes { hat_rows: 8, thickest: 7, wants_every_color: true }

@@ -213,7 +213,7 @@ fn expect_title_to_find_its_hat(colors: Colors, hat_rows: HatRows) {
   var player = Player.new(forms.plenty(colors, Tastes { hat_rows }))
   player.press("\rs")
   page = player.app.finished_hat() else panic("there's a surprise")
-  player.press("{backspace}g{pattern.lines(page.value)[0][0].text}\r")
+  player.press("{backspace}g{pattern.lines(page.value)[0].runs()[0].text}\r")
   expect player.app.finished_hat()?.hat.rows() == page.hat.rows()
 }
 

@@ -3,20 +3,9 @@ import extra/term_ui as ui
 import extra/tui { Style }
 import ./catalog { Page }
 import ./hat { Hat }
-import ./pattern
+import ./pattern { Line }
 import ./picture
-import ./wrapping { Breaks }
-
-// Like `ui.text`, but a line may end inside a long number, or only between a list's items.
-pub fn paragraph(
-  text: Str,
-  width: Int,
-  style: Style = Style {},
-  align: ui.Align = :left,
-  breaks: Breaks = :words,
-) {
-  ui.text(wrapping.wrap(text, width, breaks).join("\n"), style: style, align: align)
-}
+import ./wrapping
 
 // Shows a hat over its caption, halfway down the screen. Hats stand level if their captions are
 // given the same number of lines.
@@ -36,13 +25,19 @@ pub fn portrait(hat: Hat, width: Int, caption: [Text] = [], caption_lines: Size 
   })
 }
 
+// Like `ui.text`, but a line may also end at a long number's commas.
+pub fn paragraph(text: Str, width: Int, style: Style, align: ui.Align = :left) {
+  ui.text(wrapping.wrap(text, width).join("\n"), style: style, align: align)
+}
+
 pub fn pattern_lines(page: Page, width: Int) {
-  for line in pattern.lines(page) {
-    match line {
-      [run] if run.text.starts_with(pattern.spare_heading) =>
-        paragraph(run.text, width, breaks: :items)
-      [run] => paragraph(run.text, width, run.style)
-      else => ui.styled_text(line)
-    }
+  for line in pattern.lines(page) { pattern_line(line, width) }
+}
+
+pub fn pattern_line(line: Line, width: Int) {
+  match line {
+    :words(run) => paragraph(run.text, width, run.style)
+    :amounts(text) => ui.text(wrapping.wrap(text, width, :items).join("\n"))
+    :blank | :swatched(_) => ui.styled_text(line.runs())
   }
 }
