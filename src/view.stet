@@ -5,6 +5,7 @@ import ./app { App, GoTo }
 import ./backspace_key
 import ./batch_view
 import ./browser_view
+import ./go_to_view
 import ./hat { Hat }
 import ./pattern
 import ./picture
@@ -54,7 +55,7 @@ fn form_or_catalog(edit app: App) {
   if edit app.stage is :browsing(browser) {
     browser_view.show(edit browser, app.batch)
     if ui.is_pressed(:char('g'), help: "go to") { app.go_to = GoTo {} }
-    if edit app.go_to is some(dialog) and browser_view.ask_for_number(edit browser, edit dialog) {
+    if edit app.go_to is some(dialog) and go_to_view.show(edit browser, edit dialog) {
       app.go_to = none
     }
 
