@@ -70,10 +70,6 @@ fn choice_list(edit browser: Browser, width: Int) {
     ui.separator()
     widgets.paragraph("Exactly {numerals.exact(count)}", width - border, ui.theme().muted)
   }
-
-  if ui.is_pressed(:left) { browser.skip_color(-1) }
-  if ui.is_pressed(:right) { browser.skip_color(1) }
-  if ui.is_pressed(:enter, help: "choose") { browser.choose() }
 }
 
 fn fits(count: Integer, width: Int) -> Bool { numerals.exact(count).size <= width }

@@ -1,11 +1,10 @@
 // Chooses the screen, and has what all screens share.
 import extra/term_ui as ui
 import extra/tui { Event }
-import ./app { App, GoTo }
+import ./app { App }
 import ./backspace_key
 import ./batch_view
 import ./browser_view
-import ./go_to_view
 import ./hat { Hat }
 import ./pattern
 import ./picture
@@ -52,20 +51,11 @@ spec fn may_show(app: App, hat: Hat) -> Bool {
 }
 
 fn form_or_catalog(edit app: App) {
-  if edit app.stage is :browsing(browser) {
-    browser_view.show(edit browser, app.batch)
-    if ui.is_pressed(:char('g'), help: "go to") { app.go_to = GoTo {} }
-    if edit app.go_to is some(dialog) and go_to_view.show(edit browser, edit dialog) {
-      app.go_to = none
-    }
-
-    if backspace_key.is_pressed() { _ = browser.go_back() }
-    if app.finished_hat() is not none and ui.is_pressed(:char('k'), help: "keep") { app.keep() }
-    if ui.is_pressed(:escape, help: "back") { app.go_back() }
-    if ui.is_pressed(:char('y'), help: "yarn") { app.close_catalog() }
-  } else if edit app.stage is :entering(form) {
+  if edit app.stage is :entering(form) {
     setup_view.show(edit form, app.batch)
     if ui.is_pressed(:enter, help: "browse the hats") { app.open_catalog() }
+  } else {
+    browser_view.show(edit app)
   }
 
   if ui.is_pressed(:char('b'), help: "batch") { app.open_batch() }
@@ -77,7 +67,7 @@ fn form_or_catalog(edit app: App) {
 fn batch_over_stage(edit app: App) {
   var form = copy app.setup()
   if edit app.stage is :browsing(browser) {
-    browser_view.show(edit browser, app.batch)
+    browser_view.draw(edit browser, app.batch)
   } else {
     setup_view.show(edit form, app.batch)
   }

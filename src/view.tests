@@ -1,11 +1,30 @@
-import /test/keyboard { backspace, down, escape, left, right }
-import ./fakes { EveryByte }
+// What holds on every screen. Each screen's own tests are beside it.
+import /test/keyboard { escape, right }
 import ./forms
 import ./model
 import ./onlooker
 import ./player { Player, after, in_catalog }
 import ./tastes { HatRows, Tastes }
 import ./yarn { Color }
+
+test "each screen names its keys" {
+  (keys, named) = each(
+    ("", "↑ ↓ move|← → change|backspace delete|Tab moves|e empty|enter browse|b batch|q quit"),
+    (
+      "\r",
+      "↑ ↓ move|← → color|backspace back|enter choose|s surprise|g go|escape back|y yarn|b batch|q quit",
+    ),
+    (
+      "\rs",
+      "↑ ↓ scroll|← → turn|backspace back|k keep|s surprise|g go|escape back|y yarn|b batch|q quit and print",
+    ),
+    ("\rg", "← → move|backspace delete|enter go|escape cancel"),
+    ("\rskb", "↑ ↓ move|← → scroll|x put back|escape back|q quit & print"),
+  )
+  player = after(keys)
+  for help in named.split('|') { expect player.shows(help) }
+  expect not player.shows("…")
+}
 
 test "each swatch is the color that's named beside it" {
   (keys, count) = each(("", 16), ("\r", 17), ("\rg1\r", 14))
@@ -14,70 +33,21 @@ test "each swatch is the color that's named beside it" {
   for (color, name) in swatches { expect color == Color.from_name(name) }
 }
 
-test "going back retraces each step, as far as the bag" {
-  var player = in_catalog(forms.five_hats())
-  player.press("{down}\r\r{backspace}")
-  expect player.shows("1 hat from here")
-  player.press(escape)
-  expect player.shows("5 hats in all")
-  player.press("\r")
-  expect player.shows("No. 2")
-  player.press(backspace + escape)
-  expect player.shows("Rows of yarn in the bag") and player.app.setup().bag.rows_of(:white) == 4
-}
-
-test "holding any key but Esc, y or k, anywhere in the catalog, never reaches the yarn" {
+test "no keys or clicks show a hat that the bag can't make" (choices: List<u8>) {
   set_time_limit(120s)
-  var start = in_catalog(forms.five_hats())
-  start.press(each("", "\r", "\r\r", "s", "\rs", "g1", "\rsg1"))
-  for event in start.session.active_events() {
-    if event is :key(:escape | :char('y' | 'k' | 'q'), _) { continue }
-
-    // That's enough presses to go back from the deepest page, and then some.
-    var player = copy start
-    for _ in 0..6 { player.session.send_event(event) }
-    player.press("")
-    expect player.app.setup().bag == start.app.setup().bag
-    expect player.app.setup().tastes == start.app.setup().tastes
-    expect player.app.stage is :browsing(_)
+  var player = in_catalog(forms.five_hats())
+  for choice in choices {
+    events = player.session.active_events()
+    player.session.send_event(events[choice % events.size])
+    player.wait(1)
+    page = player.app.finished_hat() else continue
+    (form, rows) = (player.app.setup(), page.hat.rows())
+    expect rows.size == form.tastes.hat_rows and model.is_tasteful(rows, form.bag, form.tastes)
+    expect rows.all(color => rows.count(row => row == color) <= form.bag.rows_of(color))
   }
 }
 
-test "left and right go from color to color" {
-  var player = in_catalog(forms.five_hats())
-  player.press("{right}{right}\r")
-  expect player.shows("No. 3")
-  player.press("{backspace}{down}{left}{left}\r")
-  expect player.shows("No. 1")
-}
-
-test "changing the yarn starts a new catalog" {
-  var player = in_catalog(forms.five_hats())
-  player.press("\rye\r")
-  expect player.app.stage is :entering(_) and player.shows("The bag is empty")
-  player.press("8\r")
-  expect player.shows("1 hat in all")
-}
-
-test "a surprise keeps the chosen stripes, and going back returns to them" {
-  var player = in_catalog(forms.five_hats())
-  player.press("{down}\r")
-  for _ in 0..5 {
-    player.press("s")
-    expect player.shows("Hat No. 2") and player.shows("Rows 1-4 ██ white")
-  }
-
-  player.press(escape)
-  expect player.shows("1 hat from here")
-}
-
-test "left and right turn from hat to hat, and stop at the ends" {
-  var player = in_catalog(forms.five_hats())
-  player.press("g2\r{left}{left}")
-  expect player.shows("Hat No. 1")
-  player.press(right.repeat(6))
-  expect player.shows("Hat No. 5") and player.shows("Rows 1-8 ██ cream")
-}
+// ## Screens of other sizes
 
 type Colors = Int where 2 <= it <= 16
 type Columns = Int where 80 <= it <= 200
@@ -125,25 +95,6 @@ test "nothing is cut off in the tallest hats, however long their numbers are" {
   expect_nothing_cut_off(each(6, 7, 16), 40, each((80, 24), (80, 26)), 15)
 }
 
-test "each screen names its keys" {
-  (keys, named) = each(
-    ("", "↑ ↓ move|← → change|backspace delete|Tab moves|e empty|enter browse|b batch|q quit"),
-    (
-      "\r",
-      "↑ ↓ move|← → color|backspace back|enter choose|s surprise|g go|escape back|y yarn|b batch|q quit",
-    ),
-    (
-      "\rs",
-      "↑ ↓ scroll|← → turn|backspace back|k keep|s surprise|g go|escape back|y yarn|b batch|q quit and print",
-    ),
-    ("\rg", "← → move|backspace delete|enter go|escape cancel"),
-    ("\rskb", "↑ ↓ move|← → scroll|x put back|escape back|q quit & print"),
-  )
-  player = after(keys)
-  for help in named.split('|') { expect player.shows(help) }
-  expect not player.shows("…")
-}
-
 test "a screen of any size can be drawn" (columns: u8, rows: u8) {
   set_time_limit(120s)
   var player = in_catalog(forms.five_hats())
@@ -154,52 +105,4 @@ test "a screen of any size can be drawn" (columns: u8, rows: u8) {
   }
 
   expect player.app.stage is :entering(_)
-}
-
-test "no keys or clicks show a hat that the bag can't make" (choices: List<u8>) {
-  set_time_limit(120s)
-  var player = in_catalog(forms.five_hats())
-  for choice in choices {
-    events = player.session.active_events()
-    player.session.send_event(events[choice % events.size])
-    player.wait(1)
-    page = player.app.finished_hat() else continue
-    (form, rows) = (player.app.setup(), page.hat.rows())
-    expect rows.size == form.tastes.hat_rows and model.is_tasteful(rows, form.bag, form.tastes)
-    expect rows.all(color => rows.count(row => row == color) <= form.bag.rows_of(color))
-  }
-}
-
-test "a surprise is any hat from here, whichever stripe is highlighted" with Random = EveryByte {} {
-  var player = in_catalog(forms.twenty_eight_hats())
-  (keys, first, count) = each(("", 1, 28), ("{right}\r", 8, 6))
-  player.press(keys + each("", down))
-
-  var picks = Map<Int, Int>()
-  for _ in 0..2 * count {
-    player.press("s")
-    picks.increment(player.shown_number() else panic("no hat is shown"))
-  }
-
-  expect picks == Map.of(List.filled_by(count, at => first + at), number => (number, 2))
-}
-
-test "the stripe that finishes a hat doesn't narrow a surprise" with Random = EveryByte {} {
-  var player = in_catalog(forms.five_hats())
-  player.press("{down.repeat(4)}\r")
-  expect player.shown_number() == 5 and player.stripes() == "cream 8"
-
-  var seen = Set<Int>()
-  for _ in 0..10 {
-    player.press("s")
-    seen.add(player.shown_number() else panic("no hat is shown"))
-  }
-
-  expect seen == Set.of([1, 2, 3, 4, 5])
-}
-
-test "a surprise keeps the chosen stripes after a look at another hat" {
-  var player = in_catalog(forms.five_hats())
-  player.press("{down}\rg4\r{right}s")
-  expect player.shown_number() == 2
 }
