@@ -1,7 +1,7 @@
 // The screen for entering yarn and tastes.
 import big
 import extra/term_ui as ui
-import extra/tui { Run, Style }
+import extra/tui { Event, Run, Style }
 import ./backspace_key
 import ./batch { Batch }
 import ./footer
@@ -13,6 +13,12 @@ import ./widgets
 import ./yarn { Color }
 
 const rows_per_mark = 2
+
+// Whether this key can change the yarn or the tastes. A key that's added below has to be added here
+// too, or else pressing it with Alt in the catalog would go back to the form and change that.
+pub fn changes_value(event: Event) -> Bool {
+  backspace_key.matches(event) or event is :key(:left | :right | :char('0'..='9' | 'e'), _)
+}
 
 pub fn show(edit form: Setup, batch: Batch) {
   // The lists forget the focus while the catalog is showing, so the form remembers it.
@@ -57,6 +63,7 @@ fn bag_list(edit form: Setup) {
   form.select_color(Color.all[selected])
   if ui.has_focus("bag") { form.section = :bag } else { form.stop_typing() }
 
+  // `changes_value` has to list each of these keys.
   if ui.is_pressed(:left) { form.add_rows(-1) }
   if ui.is_pressed(:right) { form.add_rows(1) }
   for digit in 0..=9 {
@@ -82,6 +89,7 @@ fn taste_list(edit form: Setup) {
   form.taste = Taste.all[selected]
   if ui.has_focus("tastes") { form.section = :tastes }
 
+  // `changes_value` has to list each of these keys.
   if ui.is_pressed(:left) { form.adjust_taste(-1) }
   if ui.is_pressed(:right) { form.adjust_taste(1) }
   ui.label("Tab moves between the two lists.", style: ui.theme().muted)

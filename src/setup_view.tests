@@ -133,6 +133,18 @@ test "the form says how many rows the batch has taken out of the bag" {
 
 // ## Coming back to it
 
+test "no key that the form listens for changes it by arriving together with Esc" {
+  start = after(each(down, "\t"))
+  for event in start.session.active_events() {
+    var player = copy start
+    player.session.send_event(:key(:escape, :plain))
+    player.session.send_event(event)
+    player.press("")
+    expect player.app.setup().bag == start.app.setup().bag
+    expect player.app.setup().tastes == start.app.setup().tastes
+  }
+}
+
 test "the form comes back in the list and on the line that were left" {
   var player = after("\t{right}\r")
   player.press(each("y", escape))

@@ -1,8 +1,6 @@
 // Chooses the screen, and has what all screens share.
 import extra/term_ui as ui
-import extra/tui { Event }
 import ./app { App }
-import ./backspace_key
 import ./batch_view
 import ./browser_view
 import ./hat { Hat }
@@ -96,13 +94,9 @@ fn drop_stray_keys(edit app: App) {
       (some(:char('s')), :key(:char('s'), :plain)) => app.go_to is none
 
       // This may be Alt and a key. One press mustn't both reach the form and change the yarn.
-      (some(:escape), _) if changes_form(event) =>
+      (some(:escape), _) if setup_view.changes_value(event) =>
         app.stage is :entering(_) and app.batch_screen is none
       else => false
     }
   })
-}
-
-fn changes_form(event: Event) -> Bool {
-  backspace_key.matches(event) or event is :key(:left | :right | :char('0'..='9' | 'e'), _)
 }
