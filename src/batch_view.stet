@@ -34,13 +34,19 @@ fn kept_hats(batch: Batch, form: Setup, edit screen: BatchScreen, columns: Size,
   hat_width = columns / 3
   width = columns - hat_width - gap
 
+  // The list leaves most of the screen to the pattern.
+  max_list_height = rows / 4
+
+  // An arrow moves the pattern by several lines, and by more on a taller screen.
+  scroll_step = rows / 4
+
   // A tall hat needs every line, so then the summary goes beside it.
   is_tall = picture.lines_for(hat.tastes) + summary_lines > rows
   ui.row(height: :fill, gap: gap, () => {
     ui.column(width: :fill, () => {
-      hat_list(batch, edit screen, width, rows / 4)
+      hat_list(batch, edit screen, width, max_list_height)
       ui.separator()
-      selected_pattern(batch, screen.selected, width, rows / 4)
+      selected_pattern(batch, screen.selected, width, scroll_step)
       if is_tall { summary(form, screen, width) }
     })
 

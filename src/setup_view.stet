@@ -7,12 +7,18 @@ import ./batch { Batch }
 import ./footer
 import ./numerals
 import ./picture
-import ./setup { Setup, Taste }
+import ./setup { Section, Setup, Taste }
 import ./tastes { Tastes }
 import ./widgets
 import ./yarn { Color }
 
 const rows_per_mark = 2
+
+// The name by which a section's list is drawn, and is given the focus.
+table list_name(section: Section) -> Str {
+  :bag    => "bag"
+  :tastes => "tastes"
+}
 
 // Whether this key can change the yarn or the tastes. A key that's added below has to be added here
 // too, or else pressing it with Alt in the catalog would go back to the form and change that.
@@ -22,7 +28,7 @@ pub fn changes_value(event: Event) -> Bool {
 
 pub fn show(edit form: Setup, batch: Batch) {
   // The lists forget the focus while the catalog is showing, so the form remembers it.
-  ui.autofocus(form.section.name)
+  ui.autofocus(list_name(form.section))
 
   ui.label("Every Possible Striped Hat", style: Style { bold: true }, align: :center)
   ui.row(height: :fill, () => {
@@ -43,7 +49,7 @@ pub fn show(edit form: Setup, batch: Batch) {
 }
 
 fn bag_list(edit form: Setup) {
-  selected = ui.list("bag", Color.all.size, Int(form.color), at => {
+  selected = ui.list(list_name(:bag), Color.all.size, Int(form.color), at => {
     color = Color.all[at]
     rows = form.bag.rows_of(color)
     amount = if rows == 0 { "·" } else { "{rows}" }
@@ -61,13 +67,13 @@ fn bag_list(edit form: Setup) {
   })
 
   form.select_color(Color.all[selected])
-  if ui.has_focus("bag") { form.section = :bag } else { form.stop_typing() }
+  if ui.has_focus(list_name(:bag)) { form.section = :bag } else { form.stop_typing() }
 
   // `changes_value` has to list each of these keys.
   if ui.is_pressed(:left) { form.add_rows(-1) }
   if ui.is_pressed(:right) { form.add_rows(1) }
   for digit in 0..=9 {
-    if ui.is_pressed(:char(Char(u8(48 + digit)))) { form.type_digit(digit) }
+    if ui.is_pressed(:char(Char('0' + u8(digit)))) { form.type_digit(digit) }
   }
 
   if backspace_key.is_pressed() { form.delete_digit() }
@@ -77,7 +83,7 @@ fn bag_list(edit form: Setup) {
 
 fn taste_list(edit form: Setup) {
   selected = ui.list(
-    "tastes",
+    list_name(:tastes),
     Taste.all.size,
     Int(form.taste),
     height: :fixed(Taste.all.size),
@@ -87,7 +93,7 @@ fn taste_list(edit form: Setup) {
     },
   )
   form.taste = Taste.all[selected]
-  if ui.has_focus("tastes") { form.section = :tastes }
+  if ui.has_focus(list_name(:tastes)) { form.section = :tastes }
 
   // `changes_value` has to list each of these keys.
   if ui.is_pressed(:left) { form.adjust_taste(-1) }
