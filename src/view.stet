@@ -8,9 +8,12 @@ import ./pattern
 import ./picture
 import ./setup_view
 
-// This runs again after every key or timer, so change the state only inside a handler, such as
-// `if ui.is_pressed(…)` or `if ui.every(…)`. The one exception is a quick count of what a hat would
-// leave, which is worked out when it's first needed.
+// This runs several times for every key or timer, so a change that mustn't be repeated goes inside
+// a handler, such as `if ui.is_pressed(…)` or `if ui.every(…)`. Two kinds of change are made while
+// drawing, since repeating them does nothing:
+// - Each list stores its selection, and the form's lists store which of them has the focus. Moving
+//   either one may also end a number that's being typed, or clear the batch's refusal.
+// - A quick count of what a hat would leave is worked out when it's first needed.
 pub fn show(edit app: App) {
   spec was = old app
 
@@ -63,6 +66,8 @@ fn form_or_catalog(edit app: App) {
 // The batch is a dialog that fills the screen. The stage is still drawn behind it, and gets no
 // keys, so that its lists keep their focus and their scroll positions.
 fn batch_over_stage(edit app: App) {
+  // The prover can't see that the dialog keeps keys from the form. Drawing a copy shows it that the
+  // form's handlers can't change the yarn from here, as the claims in `show` need.
   var form = copy app.setup()
   if edit app.stage is :browsing(browser) {
     browser_view.draw(edit browser, app.batch)
