@@ -2,8 +2,8 @@
 import ./keyboard { ctrl_c }
 import ./program { Program }
 
-// The ticket allows about three surprises, and it should take two. The limit is in surprises and
-// not in seconds, so that it suits any machine.
+// The wait should be two surprises: the one that's under way, and one for the presses behind it.
+// The limit is twice that, for a busy machine, and isn't in seconds, so that it suits a slow one.
 fn check_wait(wait: Duration, one_surprise: Duration) {
   if wait > one_surprise * 4 {
     panic("it took {wait} to be ready, and a surprise {one_surprise}")

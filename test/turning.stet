@@ -1,6 +1,6 @@
-// Types into the built program, and checks what it draws.
-//
-// It browses the example bag, and then the catalog that's slowest to count.
+// Checks that turning from hat to hat stays quick in the built program, in the catalog that's
+// slowest to count. On the way there, it chooses a stripe and takes a surprise from the example
+// bag.
 import ./keyboard { down, left, right }
 import ./program { Program, slowest_count }
 
