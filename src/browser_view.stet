@@ -8,21 +8,10 @@ import ./choices_view
 import ./go_to_view
 import ./hat_view
 
+// `ui.key_help` names the keys in the order that they're asked for.
 pub fn show(edit app: App) {
   :browsing(browser) = edit app.stage else return
-  draw(edit browser, app.batch)
-
-  // `ui.key_help` names the keys in this order.
-  if browser.shown is none {
-    if ui.is_pressed(:left) { browser.skip_color(-1) }
-    if ui.is_pressed(:right) { browser.skip_color(1) }
-    if ui.is_pressed(:enter, help: "choose") { browser.choose() }
-  } else {
-    if ui.is_pressed(:left) { browser.turn(-1) }
-    if ui.is_pressed(:right) { browser.turn(1) }
-  }
-
-  if ui.is_pressed(:char('s'), help: "surprise") { browser.surprise() }
+  browse(edit browser, app.batch)
   if ui.is_pressed(:char('g'), help: "go to") { app.go_to = GoTo {} }
   if edit app.go_to is some(dialog) and go_to_view.show(edit browser, edit dialog) {
     app.go_to = none
@@ -34,13 +23,24 @@ pub fn show(edit app: App) {
   if ui.is_pressed(:char('y'), help: "yarn") { app.close_catalog() }
 }
 
-// Shows the catalog without its keys, as it is behind the batch. Up and down belong to its widgets.
-pub fn draw(edit browser: Browser, batch: Batch) {
+// The screen, and the keys that only move among its hats. This much is also drawn behind the batch.
+// Up and down belong to the widgets.
+pub fn browse(edit browser: Browser, batch: Batch) {
   claim browser.setup == (old browser).setup
 
   if browser.shown is none {
-    choices_view.show(edit browser, batch)
+    // This ties the keys to the list, so that they only count while it has the focus.
+    ui.component("choices", () => {
+      choices_view.show(edit browser, batch)
+      if ui.is_pressed(:left) { browser.skip_color(-1) }
+      if ui.is_pressed(:right) { browser.skip_color(1) }
+      if ui.is_pressed(:enter, help: "choose") { browser.choose() }
+    })
   } else {
     hat_view.show(edit browser, batch)
+    if ui.is_pressed(:left) { browser.turn(-1) }
+    if ui.is_pressed(:right) { browser.turn(1) }
   }
+
+  if ui.is_pressed(:char('s'), help: "surprise") { browser.surprise() }
 }

@@ -70,7 +70,7 @@ fn batch_over_stage(edit app: App) {
   // form's handlers can't change the yarn from here, as the claims in `show` need.
   var form = copy app.setup()
   if edit app.stage is :browsing(browser) {
-    browser_view.draw(edit browser, app.batch)
+    browser_view.browse(edit browser, app.batch)
   } else {
     setup_view.show(edit form, app.batch)
   }
