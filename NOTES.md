@@ -22,9 +22,7 @@ None.
 ## Other rules
 
 ### The form
-- A hat has from 8 to 40 rows, and a color covers from 0 to 999. A key that would take a value out of its range does nothing.
-- Colors come from a card of 16, so two balls of nearly the same blue count as one color unless one is entered as its neighbor on the card.
-- Every row takes the same amount of yarn, even where the crown narrows.
+- A key that would take a value out of its range does nothing.
 - The four tastes are the thinnest stripe, the thickest stripe, even stripes only, and using every color. The thinnest and thickest push each other along, so they never cross. "Use every color" means every color that the bag has any of, so after `k` it means those still left.
 - A bag that makes no hat doesn't open a catalog.
 - With any hats kept, the form warns "1 hat in the batch. Its 8 rows are already out of the bag." or "2 hats in the batch. Their 16 rows are already out of the bag." The catalog says "2 hats in the batch".
@@ -52,7 +50,6 @@ None.
 - "Yarn to pack:" is between a pattern's rows and its tastes, with a blank line on either side. Each color's line has its swatch, its name and "5 of 10 rows" or "1 of 1 row", and ", used up" comes last.
 - The colors after "Also in the bag:" are in the card's order. On the screen, that line never breaks between a color and its rows.
 - With any hats kept, the catalog's finished hat is printed under "Not in the batch:", even if it has a twin there. Once `x` has put a hat back, the batch covers no finished hat.
-- The printout isn't saved to a file, and the program won't start if its output is redirected.
 - The exit status is 0 after `q` and 130 after Ctrl-C. After a signal, the program ends by that signal. SIGHUP and SIGQUIT print nothing. A signal waits for keys that have piled up, but after a minute, or at a second SIGINT, it ends the program without printing.
 
 ### Keys that pile up

@@ -219,6 +219,29 @@ test "a hat of all 16 colors has a line of yarn to pack for each" {
 
 // ## Printing the batch
 
+test "README.md's first hat is printed as it's shown there" {
+  run_as_written()
+  Stdin.after(1s, "e12{down.repeat(4)}6\t{left.repeat(20)}\r{down}\r\r\rkq")
+  expect main() == 0
+  expect printed() == """
+    Hat 1 of 1
+    Hat No. 6
+
+    Knit from the brim up:
+      Rows 1-3    ██ white  3 rows
+      Rows 4-5    ██ red    2 rows
+      Rows 6-8    ██ white  3 rows
+
+    Yarn to pack:
+      ██ white  6 of 12 rows
+      ██ red    2 of 6 rows
+
+    Tastes: 8 rows, in stripes of 2 to 8
+
+    Left in the bag: white 6, red 4
+    """
+}
+
 test "the batch is printed, then what's left, and then the hat on the screen" {
   run_as_written()
   Stdin.after(1s, "{enter(forms.nine_hats())}\rg4\rkg7\rq")
